@@ -1,0 +1,7 @@
+// Checks a venue's auction settings, and rounds its collars inward to valid ticks.
+
+pub module
+
+must be proved
+must only panic explicitly
+must terminate
