@@ -5,3 +5,9 @@ pub module
 must be proved
 must only panic explicitly
 must terminate
+
+import ./ticks
+
+pub type Band = ticks.Band
+pub type TickTable = ticks.TickTable
+pub type TableFault = ticks.TableFault

@@ -1,0 +1,91 @@
+// Tick tables, and what makes one well formed. Prices are whole numbers of the venue's smallest
+// unit.
+
+// The prices from `from` up to `to`, but not `to` itself. With no `to`, the band never ends.
+pub data Band { from: Int, to: Int? = none, tick: Int }
+
+// A table as someone proposed it, which needn't be well formed.
+pub data TickTable { bands: List<Band> }
+
+// A number here is a position in the table's bands. A gap or an overlap lies between that band and
+// the one before it.
+pub type TableFault =
+  | no_bands
+  | not_from_zero
+  | not_rising(Int)
+  | gap(Int)
+  | overlap(Int)
+  | tick_not_positive(Int)
+
+TableFault is Shown {
+  fn text(self) -> Text {
+    match self {
+      :no_bands => "the table has no bands"
+      :not_from_zero => "bands[0] doesn't start at zero"
+      :not_rising(at) => "bands[{at}] doesn't end above its start"
+      :gap(at) => "there's a gap before bands[{at}]"
+      :overlap(at) => "bands[{at}] starts before the previous band has ended"
+      :tick_not_positive(at) => "bands[{at}] has a tick that isn't positive"
+    }
+  }
+}
+
+// Lists all that's wrong with the table, in the order of its bands.
+pub fn TickTable.faults(self) -> List<TableFault> {
+  claim result.is_empty() == @is_well_formed()
+
+  first = @bands.first() else return [:no_bands]
+  var faults = List<TableFault>()
+  if first.from != 0 { faults.push(:not_from_zero) }
+  for at, band in @bands {
+    if at > 0 and fault_between(@bands[at - 1], band, at) is some(fault) { faults.push(fault) }
+    if band.to is some(end) and end <= band.from { faults.push(:not_rising(at)) }
+    if band.tick <= 0 { faults.push(:tick_not_positive(at)) }
+  }
+
+  faults
+}
+
+fn fault_between(previous: Band, band: Band, at: Int) -> TableFault? {
+  end = previous.to else return :overlap(at)
+  if band.from > end { :gap(at) } else if band.from < end { :overlap(at) } else { none }
+}
+
+// The bands start at zero, rise strictly, leave no gaps and have positive ticks.
+pub spec fn TickTable.is_well_formed(self) -> Bool {
+  @bands.size > 0
+    and @bands[0].from == 0
+    and (every band in @bands {
+      if band.to is some(end) { band.from < end }
+    })
+    and (every i in 1..@bands.size { @bands[i - 1].to is some(end) and end == @bands[i].from })
+    and (every band in @bands { band.tick > 0 })
+}
+
+pub spec fn Band.contains(self, price: Int) -> Bool {
+  @from <= price and if @to is some(end) { price < end }
+}
+
+// A table that passes leaves no doubt about a price's tick: no price is in two of its bands.
+pub proof fn no_price_has_two_bands(ticks: TickTable, price: Int, i: Int, j: Int) {
+  require ticks.is_well_formed(), 0 <= i < j < ticks.bands.size
+  claim not (ticks.bands[i].contains(price) and ticks.bands[j].contains(price))
+
+  later_bands_are_higher(ticks, i, j)
+}
+
+// Nor does it leave a price without a tick, from zero to the end of its last band.
+pub proof fn every_price_has_a_band(ticks: TickTable, price: Int, last: Int) {
+  require ticks.is_well_formed(), 0 <= last < ticks.bands.size
+  require price >= 0, if ticks.bands[last].to is some(end) { price < end }
+  claim any band in ticks.bands { band.contains(price) }
+
+  if price < ticks.bands[last].from { every_price_has_a_band(ticks, price, last - 1) }
+}
+
+proof fn later_bands_are_higher(ticks: TickTable, i: Int, j: Int) {
+  require ticks.is_well_formed(), 0 <= i < j < ticks.bands.size
+  claim ticks.bands[i].to is some(end) and end <= ticks.bands[j].from
+
+  if i < j - 1 { later_bands_are_higher(ticks, i, j - 1) }
+}

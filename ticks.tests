@@ -1,0 +1,47 @@
+fn faults_of(bands: List<Band>) -> List<TableFault> { TickTable { bands }.faults() }
+
+test "a table passes whether or not its last band ends" {
+  last = Band { from: 100, to: each(none, some(101)), tick: 5 }
+  expect faults_of([Band { from: 0, to: 100, tick: 1 }, last]) == []
+}
+
+expect faults_of([]) == [:no_bands]
+
+test "a table has to start at zero" {
+  expect faults_of([Band { from: each(-1, 1), tick: 1 }]) == [:not_from_zero]
+}
+
+test "a band has to end above its start" {
+  expect faults_of([Band { from: 0, to: each(0, -1), tick: 1 }]) == [:not_rising(0)]
+}
+
+test "a tick has to be positive" {
+  expect faults_of([Band { from: 0, tick: each(0, -5) }]) == [:tick_not_positive(0)]
+}
+
+test "a band has to start just where the one before it ends" {
+  first = Band { from: 0, to: 100, tick: 1 }
+  expect faults_of([first, Band { from: 101, tick: 1 }]) == [:gap(1)]
+  expect faults_of([first, Band { from: 99, tick: 1 }]) == [:overlap(1)]
+  expect faults_of([first, first]) == [:overlap(1)]
+}
+
+test "only the last band may go on for ever" {
+  expect faults_of([Band { from: 0, tick: 1 }, Band { from: 100, tick: 5 }]) == [:overlap(1)]
+}
+
+test "an unsorted table has all of its faults listed" {
+  faults = faults_of([
+    Band { from: 100, to: 200, tick: 0 },
+    Band { from: 0, to: 100, tick: 1 },
+    Band { from: 200, to: 200, tick: 5 },
+  ])
+
+  expect faults.map(fault => "{fault}") == [
+    "bands[0] doesn't start at zero",
+    "bands[0] has a tick that isn't positive",
+    "bands[1] starts before the previous band has ended",
+    "there's a gap before bands[2]",
+    "bands[2] doesn't end above its start",
+  ]
+}
