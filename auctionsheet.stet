@@ -11,3 +11,4 @@ import ./ticks
 pub type Band = ticks.Band
 pub type TickTable = ticks.TickTable
 pub type TableFault = ticks.TableFault
+pub type Prices = ticks.Prices

@@ -1,11 +1,14 @@
-// Tick tables, and what makes one well formed. Prices are whole numbers of the venue's smallest
-// unit.
+// Tick tables: what makes one well formed, and which prices it allows. Prices are whole numbers of
+// the venue's smallest unit.
 
 // The prices from `from` up to `to`, but not `to` itself. With no `to`, the band never ends.
 pub data Band { from: Int, to: Int? = none, tick: Int }
 
 // A table as someone proposed it, which needn't be well formed.
 pub data TickTable { bands: List<Band> }
+
+// Both of these prices are included.
+pub data Prices { lower: Int, upper: Int }
 
 // A number here is a position in the table's bands. A gap or an overlap lies between that band and
 // the one before it.
@@ -51,6 +54,65 @@ fn fault_between(previous: Band, band: Band, at: Int) -> TableFault? {
   if band.from > end { :gap(at) } else if band.from < end { :overlap(at) } else { none }
 }
 
+// Returns the lowest and the highest valid price from low to high, or none if there isn't one.
+internal fn TickTable.round_inward(self, low: Int, high: Int) -> Prices? {
+  proved require @is_well_formed()
+  claim if result is some(prices) {
+    low <= prices.lower <= prices.upper <= high and @allows(prices.lower) and @allows(prices.upper)
+  }
+
+  claim every price: Int {
+    if low <= price <= high and @allows(price) {
+      result is some(prices) and prices.lower <= price <= prices.upper
+    }
+  }
+
+  var found: Prices? = none
+  for at, band in @bands {
+    invariant if found is some(prices) {
+      low <= prices.lower <= prices.upper <= high
+        and @allows(prices.lower)
+        and @allows(prices.upper)
+        and (at == @bands.size or prices.upper < @bands[at].from)
+    }
+
+    invariant every price: Int {
+      every i in 0..at {
+        if low <= price <= high and @bands[i].allows(price) {
+          found is some(prices) and prices.lower <= price <= prices.upper
+        }
+      }
+    }
+
+    in_band = band.round_inward(low, high) else continue
+    found = Prices { lower: found?.lower else in_band.lower, upper: in_band.upper }
+  }
+
+  found
+}
+
+fn Band.round_inward(self, low: Int, high: Int) -> Prices? {
+  proved require @tick > 0, @from >= 0, if @to is some(end) { @from < end }
+  claim if result is some(prices) {
+    low <= prices.lower <= prices.upper <= high and @allows(prices.lower) and @allows(prices.upper)
+  }
+
+  claim every price: Int {
+    if low <= price <= high and @allows(price) {
+      result is some(prices) and prices.lower <= price <= prices.upper
+    }
+  }
+
+  first = max(low, @from)
+  last = if @to is some(end) { min(high, end - 1) } else { high }
+  if last < first { return none }
+
+  // Rounding down comes first, since rounding up could overflow if there were no tick to reach.
+  upper = last - last % @tick
+  if upper < first { return none }
+  Prices { lower: first.round_up(@tick), upper }
+}
+
 // The bands start at zero, rise strictly, leave no gaps and have positive ticks.
 pub spec fn TickTable.is_well_formed(self) -> Bool {
   @bands.size > 0
@@ -64,6 +126,16 @@ pub spec fn TickTable.is_well_formed(self) -> Bool {
 
 pub spec fn Band.contains(self, price: Int) -> Bool {
   @from <= price and if @to is some(end) { price < end }
+}
+
+// Ticks count from zero, and not from the start of the band.
+pub spec fn Band.allows(self, price: Int) -> Bool {
+  @contains(price) and @tick > 0 and price % @tick == 0
+}
+
+// The price is on a tick of the band that contains it.
+pub spec fn TickTable.allows(self, price: Int) -> Bool {
+  any band in @bands { band.allows(price) }
 }
 
 // A table that passes leaves no doubt about a price's tick: no price is in two of its bands.
