@@ -7,6 +7,7 @@ must only panic explicitly
 must terminate
 
 import ./collar
+import ./ranges
 import ./ticks
 
 pub type Band = ticks.Band
@@ -17,3 +18,5 @@ pub type Prices = ticks.Prices
 pub type Percent = collar.Percent
 pub type Collar = collar.Collar
 pub type CollarError = collar.CollarError
+
+pub type Range = ranges.Range

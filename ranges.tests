@@ -1,0 +1,50 @@
+type Cents = Decimal(2)
+type Fine = Decimal(18)
+
+test "an integer is in a range just when it's between the ends" (low: Int, high: Int, number: Int) {
+  expect Range.between(low, high).includes(number.amount()) == (low <= number <= high)
+  expect Range.at_least(low).includes(number.amount()) == (low <= number)
+  expect Range.at_most(high).includes(number.amount()) == (number <= high)
+  expect Range.unlimited().includes(number.amount()) == true
+}
+
+test "both ends are included, and the next value out isn't" {
+  range = Range.between(30s, 5m)
+  expect range.includes(each(30s, 5m).amount()) == true
+  expect range.includes(each(30s - 1us, 5m + 1us).amount()) == false
+}
+
+test "numbers with different places are compared by their exact values" {
+  range = Range.between(Cents(0.5), Cents(2))
+  expect range.includes(Amount.of_decimal(each<Fine>(0.5, 2))) == true
+  expect range.includes(Amount.of_decimal(each<Fine>(0.499999999999999999, 2.000000000000000001)))
+    == false
+  expect range.includes(Int(2).amount()) == true
+  expect Range.at_most(Int.max_value() - 1).includes(Int.max_value().amount()) == false
+}
+
+test "a float that's written as a bound is at that bound" {
+  range = Range.between(Cents(0.1), Cents(0.3))
+  expect range.includes(Amount.of_float(each(0.1, 0.3))) == true
+  expect range.includes(Amount.of_float(each(0.09, 0.1 + 0.2, F64.infinity()))) == false
+}
+
+test "a float can be compared with any exact bound" (whole: Int, units: Int) {
+  expect Range.at_least(whole).includes(Amount.of_float(1e19)) == true
+  expect Range.at_most(Fine.units(units)).includes(Amount.of_float(10.0)) == false
+}
+
+test "NaN meets no bound" {
+  expect each(Range.at_least(0), Range.at_most(0)).includes(Amount.of_float(0.0 / 0.0)) == false
+}
+
+test "a duration isn't compared with a number" {
+  expect Range.at_most(60).includes(30s.amount()) is none
+  expect Range.at_least(1s).includes(each(Int(30).amount(), Amount.of_float(30.0))) is none
+}
+
+test "a range prints as it was declared" {
+  expect "{Range.between(Cents(0.5), Cents(20))}" == "0.5 to 20"
+  expect "{Range.at_least(30s)}" == "30s or more"
+  expect "{Range.at_most(-3)}" == "-3 or less"
+}
