@@ -9,6 +9,7 @@ must terminate
 import ./collar
 import ./ranges
 import ./ticks
+import ./walk
 
 pub type Band = ticks.Band
 pub type TickTable = ticks.TickTable
@@ -20,3 +21,10 @@ pub type Collar = collar.Collar
 pub type CollarError = collar.CollarError
 
 pub type Range = ranges.Range
+pub type Problem = walk.Problem
+pub type Fault = walk.Fault
+pub trait Checked = walk.Checked
+
+// Walks a venue's whole record, and lists all that's wrong with it in the order of its fields. The
+// settings pass if the list is empty.
+pub fn check(settings: any Checked) -> List<Problem> { walk.problems_in(settings) }

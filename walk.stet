@@ -1,0 +1,178 @@
+// The walk through a venue's settings record.
+
+import type_parts { Rule }
+import ./ranges { Amount, Range }
+
+// The path leads from the record to the setting, as in "extension.longest".
+pub data Problem { path: Text, fault: Fault }
+
+pub type Fault = out_of_range(value: Text, range: Range) | no_range | unsuitable_range(Range)
+
+Problem is Shown {
+  fn text(self) -> Text {
+    reason = match @fault {
+      :out_of_range(value, range) => "{value} is outside its range ({range})"
+      :no_range => "no range is declared"
+      :unsuitable_range(range) => "its range ({range}) is for another kind of value"
+    }
+
+    if @path.is_empty() { reason } else { "{@path}: {reason}" }
+  }
+}
+
+// A type that the walk can go through. A record's line gives its fields their ranges.
+pub trait Checked reads {
+  note Range
+  internal visit(self, place: Place, edit problems: List<Problem>) uses nothing
+
+  else "Give a type of your own a line for Checked with `may read`, or else `skip` the field."
+}
+
+// Where the walk is. A range covers all that's inside the field that declares it, so several may
+// apply at once.
+internal type Place { path: Text = "", ranges: List<Range> = [], has_where_range: Bool = false }
+
+internal fn problems_in(settings: any Checked) -> List<Problem> {
+  var problems = List<Problem>()
+  settings.visit(Place {}, edit problems)
+  problems
+}
+
+fn Place.field(self, name: Str, range: Range?) -> Place {
+  var ranges = @ranges
+  if range is some(declared) { ranges.push(declared) }
+  Place { path: if @path.is_empty() { name } else { "{@path}.{name}" }, ranges }
+}
+
+// No value can break its type's `where`, so a range there needs no test, but it counts as declared.
+fn Place.under(self, rules: [Rule], part: Str) -> Place {
+  is_ranged = rules.any(rule => {
+    rule.range is some(range) and range.part == part and range.unit == :number
+  })
+
+  Place { ..self, has_where_range: @has_where_range or is_ranged }
+}
+
+fn Place.problem(self, fault: Fault) -> Problem { Problem { path: @path, fault } }
+
+fn Place.check_amount(self, amount: Amount, edit problems: List<Problem>) {
+  if @ranges.is_empty() and not @has_where_range { problems.push(@problem(:no_range)) }
+  for range in @ranges {
+    match range.includes(amount) {
+      some(true) => {}
+      some(false) => problems.push(@problem(:out_of_range("{amount}", range)))
+      none => problems.push(@problem(:unsuitable_range(range)))
+    }
+  }
+}
+
+// A name or a flag needs no range. One that has a range would seem to be checked when it isn't.
+fn Place.check_label(self, edit problems: List<Problem>) {
+  for range in @ranges {
+    if range != Range.unlimited() { problems.push(@problem(:unsuitable_range(range))) }
+  }
+}
+
+Int is Checked {
+  fn visit(self, place: Place, edit problems: List<Problem>) {
+    place.check_amount(Amount.of_whole(self), edit problems)
+  }
+}
+
+i32 is Checked {
+  fn visit(self, place: Place, edit problems: List<Problem>) {
+    place.check_amount(Amount.of_whole(self), edit problems)
+  }
+}
+
+i16 is Checked {
+  fn visit(self, place: Place, edit problems: List<Problem>) {
+    place.check_amount(Amount.of_whole(self), edit problems)
+  }
+}
+
+i8 is Checked {
+  fn visit(self, place: Place, edit problems: List<Problem>) {
+    place.check_amount(Amount.of_whole(self), edit problems)
+  }
+}
+
+u64 is Checked {
+  fn visit(self, place: Place, edit problems: List<Problem>) {
+    place.check_amount(Amount.of_whole(self), edit problems)
+  }
+}
+
+u32 is Checked {
+  fn visit(self, place: Place, edit problems: List<Problem>) {
+    place.check_amount(Amount.of_whole(self), edit problems)
+  }
+}
+
+u16 is Checked {
+  fn visit(self, place: Place, edit problems: List<Problem>) {
+    place.check_amount(Amount.of_whole(self), edit problems)
+  }
+}
+
+u8 is Checked {
+  fn visit(self, place: Place, edit problems: List<Problem>) {
+    place.check_amount(Amount.of_whole(self), edit problems)
+  }
+}
+
+every Decimal is Checked {
+  fn visit(self, place: Place, edit problems: List<Problem>) {
+    place.check_amount(Amount.of_decimal(self), edit problems)
+  }
+}
+
+F64 is Checked {
+  fn visit(self, place: Place, edit problems: List<Problem>) {
+    place.check_amount(Amount.of_float(self), edit problems)
+  }
+}
+
+Duration is Checked {
+  fn visit(self, place: Place, edit problems: List<Problem>) {
+    place.check_amount(Amount.of_duration(self), edit problems)
+  }
+}
+
+Bool is Checked {
+  fn visit(self, place: Place, edit problems: List<Problem>) { place.check_label(edit problems) }
+}
+
+Char is Checked {
+  fn visit(self, place: Place, edit problems: List<Problem>) { place.check_label(edit problems) }
+}
+
+Text is Checked {
+  fn visit(self, place: Place, edit problems: List<Problem>) { place.check_label(edit problems) }
+}
+
+Str is Checked {
+  fn visit(self, place: Place, edit problems: List<Problem>) { place.check_label(edit problems) }
+}
+
+Moment is Checked {
+  fn visit(self, place: Place, edit problems: List<Problem>) { place.check_label(edit problems) }
+}
+
+every record of Checked is Checked {
+  fn visit(self, place: Place, edit problems: List<Problem>) {
+    for part<F> in Self {
+      name = if Self.facts.is_tuple { "{part.index}" } else { part.name }
+      inner = place.field(name, part.note).under(Self.facts.rules, part.name)
+      self[part].visit(inner, edit problems)
+    }
+  }
+}
+
+every wrapper of Checked is Checked {
+  fn visit(self, place: Place, edit problems: List<Problem>) {
+    for part<F> in Self {
+      self[part].visit(place.under(Self.facts.rules, ""), edit problems)
+    }
+  }
+}
