@@ -1,6 +1,6 @@
 // The walk through a venue's settings record.
 
-import type_parts { Rule }
+import type_parts { Array, Optional, Rule, Slice }
 import ./ranges { Amount, Range }
 
 // The path leads from the record to the setting, as in "extension.longest".
@@ -43,6 +43,8 @@ fn Place.field(self, name: Str, range: Range?) -> Place {
   if range is some(declared) { ranges.push(declared) }
   Place { path: if @path.is_empty() { name } else { "{@path}.{name}" }, ranges }
 }
+
+fn Place.item(self, key: any Shown) -> Place { Place { path: "{@path}[{key}]", ranges: @ranges } }
 
 // No value can break its type's `where`, so a range there needs no test, but it counts as declared.
 fn Place.under(self, rules: [Rule], part: Str) -> Place {
@@ -159,10 +161,47 @@ Moment is Checked {
   fn visit(self, place: Place, edit problems: List<Problem>) { place.check_label(edit problems) }
 }
 
+Optional<T: Checked> is Checked {
+  fn visit(self, place: Place, edit problems: List<Problem>) {
+    if self is some(value) { value.visit(place, edit problems) }
+  }
+}
+
+List<T: Checked> is Checked {
+  fn visit(self, place: Place, edit problems: List<Problem>) {
+    for at, item in self { item.visit(place.item(at), edit problems) }
+  }
+}
+
+Slice<T: Checked> is Checked {
+  fn visit(self, place: Place, edit problems: List<Problem>) {
+    for at, item in self { item.visit(place.item(at), edit problems) }
+  }
+}
+
+Array<T: Checked, n> is Checked {
+  fn visit(self, place: Place, edit problems: List<Problem>) {
+    for at, item in self { item.visit(place.item(at), edit problems) }
+  }
+}
+
+Set<T: Checked + Key + Shown> is Checked {
+  fn visit(self, place: Place, edit problems: List<Problem>) {
+    for item in self { item.visit(place.item(item), edit problems) }
+  }
+}
+
+// A key names a setting, and isn't one itself.
+Map<K: Key + Shown, V: Checked> is Checked {
+  fn visit(self, place: Place, edit problems: List<Problem>) {
+    for key, value in self { value.visit(place.item(key), edit problems) }
+  }
+}
+
 every record of Checked is Checked {
   fn visit(self, place: Place, edit problems: List<Problem>) {
     for part<F> in Self {
-      name = if Self.facts.is_tuple { "{part.index}" } else { part.name }
+      name = name_of(part.name, part.index)
       inner = place.field(name, part.note).under(Self.facts.rules, part.name)
       self[part].visit(inner, edit problems)
     }
@@ -175,4 +214,26 @@ every wrapper of Checked is Checked {
       self[part].visit(place.under(Self.facts.rules, ""), edit problems)
     }
   }
+}
+
+every variant of Checked is Checked {
+  fn visit(self, place: Place, edit problems: List<Problem>) {
+    match self {
+      for case(values) => {
+        in_case = place.field(case.name, case.note)
+        for part<F> in case {
+          if case.size == 1 {
+            values[part].visit(in_case, edit problems)
+          } else {
+            values[part].visit(in_case.field(name_of(part.name, part.index), none), edit problems)
+          }
+        }
+      }
+    }
+  }
+}
+
+// The parts of a tuple, and often those of a case, have no names.
+fn name_of(name: Str, index: Int) -> Text {
+  if name.is_empty() { "{index}" } else { name }
 }

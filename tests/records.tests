@@ -1,10 +1,7 @@
 // These tests see the package as a venue's program does.
 import auctionsheet { Checked, Percent, Problem, Range }
 import time
-
-fn report(settings: any Checked) -> List<Text> {
-  auctionsheet.check(settings).map(problem => "{problem}")
-}
+import ./helpers { report }
 
 data Extension { most: Int = 2, length: Duration = 2m }
 

@@ -1,0 +1,73 @@
+import auctionsheet { Checked, Range }
+import ./helpers { report }
+
+data Holder<T> { held: T }
+
+Holder<T: Checked> is Checked { held as Range.between(1, 5) }
+
+fn paths<T: Checked>(take held: T) -> List<Text> {
+  auctionsheet.check(Holder { held }).map(problem => problem.path)
+}
+
+test "a range applies to each item" {
+  items: List<Int> = [0, 3, 6]
+  expect paths(items) == ["held[0]", "held[2]"]
+  expect paths(items[1..]) == ["held[1]"]
+  expect paths([5, 6]) == ["held[1]"]
+  expect paths(Set.of(items)) == ["held[0]", "held[6]"]
+  expect paths(List<Int>()) == []
+}
+
+test "a Map's values are checked, and its keys name them" {
+  var by_session = Map<Text, Int>()
+  by_session["open"] = 5
+  by_session["close"] = 6
+  expect paths(by_session) == ["held[close]"]
+  expect paths(Map.of_pairs([(99, 1)])) == []
+}
+
+test "an optional is checked if it's there" {
+  expect paths<Int?>(none) == []
+  expect paths<Int?>(6) == ["held"]
+}
+
+expect paths(Box.of(6)) == ["held"]
+expect paths(Frozen.of(6)) == ["held"]
+
+type Limit = off | fixed(Int) | sliding(Int, Int) | stepped(first: Int, rest: Int)
+
+Limit is Checked { fixed as Range.at_most(3) }
+
+test "only the case that a variant holds is checked" {
+  expect paths(Limit.off) == []
+  expect paths(Limit.sliding(5, 6)) == ["held.sliding.1"]
+  expect paths(Limit.stepped(0, 1)) == ["held.stepped.first"]
+}
+
+test "a value has to meet every range that covers it" {
+  expect report(Holder { held: Limit.fixed(0) }) == ["held.fixed: 0 is outside its range (1 to 5)"]
+  expect report(Holder { held: Limit.fixed(4) })
+    == ["held.fixed: 4 is outside its range (3 or less)"]
+}
+
+data Capped { counts: List<Int> } where counts.size <= 3
+
+test "a where that limits a list's size doesn't declare a range for its items" {
+  expect report(Capped { counts: [1] }) == ["counts[0]: no range is declared"]
+}
+
+data Segment { most: i8?, by_day: Map<u8, List<i8>>, inner: List<Segment> }
+
+Segment is Checked { most as Range.between(0, 5), by_day as Range.between(-2, 2) }
+
+fn count_wrong(segment: Segment) -> Int {
+  var count = if segment.most is some(most) and not (0 <= most <= 5) { 1 } else { 0 }
+  for _, numbers in segment.by_day { count += numbers.count(number => number < -2 or number > 2) }
+  count + segment.inner.sum(inner => count_wrong(inner))
+}
+
+test "each wrong setting is reported once, however deep it is" (segment: Segment) {
+  problems = auctionsheet.check(segment)
+  expect problems.size == count_wrong(segment)
+  expect Set.of(problems.map(problem => problem.path)).size == problems.size
+}
