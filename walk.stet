@@ -1,12 +1,19 @@
 // The walk through a venue's settings record.
 
 import type_parts { Array, Optional, Rule, Slice }
+import ./collar { Collar, CollarError }
 import ./ranges { Amount, Range }
+import ./ticks { TableFault, TickTable }
 
 // The path leads from the record to the setting, as in "extension.longest".
 pub data Problem { path: Text, fault: Fault }
 
-pub type Fault = out_of_range(value: Text, range: Range) | no_range | unsuitable_range(Range)
+pub type Fault =
+  | out_of_range(value: Text, range: Range)
+  | no_range
+  | unsuitable_range(Range)
+  | bad_table(TableFault)
+  | negative_percent
 
 Problem is Shown {
   fn text(self) -> Text {
@@ -14,6 +21,8 @@ Problem is Shown {
       :out_of_range(value, range) => "{value} is outside its range ({range})"
       :no_range => "no range is declared"
       :unsuitable_range(range) => "its range ({range}) is for another kind of value"
+      :bad_table(fault) => "{fault}"
+      :negative_percent => "{CollarError.negative_percent}"
     }
 
     if @path.is_empty() { reason } else { "{@path}: {reason}" }
@@ -72,6 +81,28 @@ fn Place.check_amount(self, amount: Amount, edit problems: List<Problem>) {
 fn Place.check_label(self, edit problems: List<Problem>) {
   for range in @ranges {
     if range != Range.unlimited() { problems.push(@problem(:unsuitable_range(range))) }
+  }
+}
+
+// A table needs no range. If it has one, that limits the sizes of its ticks.
+TickTable is Checked {
+  fn visit(self, place: Place, edit problems: List<Problem>) {
+    for fault in @faults() { problems.push(place.problem(:bad_table(fault))) }
+    if place.ranges.is_empty() { return }
+    for at, band in @bands {
+      band.tick.visit(place.field("bands", none).item(at).field("tick", none), edit problems)
+    }
+  }
+}
+
+// A negative percentage gives no prices, so it doesn't pass whatever its range allows.
+Collar is Checked {
+  fn visit(self, place: Place, edit problems: List<Problem>) {
+    for (name, percent) in [("below", @below), ("above", @above)] {
+      side = place.field(name, none)
+      if percent < 0 { problems.push(side.problem(:negative_percent)) }
+      side.check_amount(Amount.of_decimal(percent), edit problems)
+    }
   }
 }
 

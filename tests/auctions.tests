@@ -1,0 +1,58 @@
+import auctionsheet { Band, Checked, Collar, Prices, Range, TickTable }
+import ./helpers { report }
+
+const sound = TickTable { bands: [Band { from: 0, to: 100, tick: 1 }, Band { from: 100, tick: 5 }] }
+const gapped = TickTable { bands: [Band { from: 0, to: 90, tick: 0 }, Band { from: 100, tick: 5 }] }
+
+data Segment { ticks: TickTable = sound, collar: Collar = Collar { below: 5, above: 5 } }
+
+Segment is Checked { collar as Range.at_most(20) }
+
+data Venue { segments: List<Segment> }
+
+expect report(Venue { segments: [Segment {}] }) == []
+
+test "a tick table is checked wherever it is in the record" {
+  expect report(Venue { segments: [Segment {}, Segment { ticks: gapped }] }) == [
+    "segments[1].ticks: bands[0] has a tick that isn't positive",
+    "segments[1].ticks: there's a gap before bands[1]",
+  ]
+}
+
+expect report(TickTable { bands: [] }) == ["the table has no bands"]
+
+data Fine { ticks: TickTable }
+
+Fine is Checked { ticks as Range.between(1, 2) }
+
+test "a range on a table limits its ticks, and not its prices" {
+  expect report(Fine { ticks: sound }) == ["ticks.bands[1].tick: 5 is outside its range (1 to 2)"]
+}
+
+test "each side of a collar has to be in range, and can't be negative" {
+  expect report(Segment { collar: Collar { below: 20.0001, above: -1 } }) == [
+    "collar.below: 20.0001 is outside its range (20 or less)",
+    "collar.above: a collar's percentage can't be negative",
+  ]
+}
+
+test "a collar needs a range" {
+  expect report(Collar { below: 5, above: 5 })
+    == ["below: no range is declared", "above: no range is declared"]
+}
+
+test "a sheet passes just when its table is sound and its collar is in range" (
+  ticks: TickTable,
+  collar: Collar,
+) {
+  segment = Segment { ticks: each(ticks, sound), collar }
+  is_in_range = 0 <= collar.below <= 20 and 0 <= collar.above <= 20
+  expect report(segment).is_empty() == (segment.ticks.faults().is_empty() and is_in_range)
+}
+
+test "settings that pass give prices, or say that no tick fits" {
+  segment = Segment { collar: Collar { below: 1, above: 1 } }
+  expect report(segment) == []
+  expect segment.collar.prices(segment.ticks, 1_002) == Prices { lower: 995, upper: 1_010 }
+  expect segment.collar.prices(segment.ticks, 102) fails :no_valid_tick
+}
