@@ -32,6 +32,10 @@ Problem is Shown {
 // A type that the walk can go through. A record's line gives its fields their ranges.
 pub trait Checked reads {
   note Range
+
+  // A type that's a tick table of the venue's own design gives this, to be checked as one too.
+  tick_table(self) -> TickTable? uses nothing { none }
+
   internal visit(self, place: Place, edit problems: List<Problem>) uses nothing
 
   else "Give a type of your own a line for Checked with `may read`, or else `skip` the field."
@@ -77,6 +81,10 @@ fn Place.check_amount(self, amount: Amount, edit problems: List<Problem>) {
   }
 }
 
+fn Place.check_table(self, ticks: TickTable, edit problems: List<Problem>) {
+  for fault in ticks.faults() { problems.push(@problem(:bad_table(fault))) }
+}
+
 // A name or a flag needs no range. One that has a range would seem to be checked when it isn't.
 fn Place.check_label(self, edit problems: List<Problem>) {
   for range in @ranges {
@@ -87,7 +95,7 @@ fn Place.check_label(self, edit problems: List<Problem>) {
 // A table needs no range. If it has one, that limits the sizes of its ticks.
 TickTable is Checked {
   fn visit(self, place: Place, edit problems: List<Problem>) {
-    for fault in @faults() { problems.push(place.problem(:bad_table(fault))) }
+    place.check_table(self, edit problems)
     if place.ranges.is_empty() { return }
     for at, band in @bands {
       band.tick.visit(place.field("bands", none).item(at).field("tick", none), edit problems)
@@ -231,6 +239,7 @@ Map<K: Key + Shown, V: Checked> is Checked {
 
 every record of Checked is Checked {
   fn visit(self, place: Place, edit problems: List<Problem>) {
+    if @tick_table() is some(ticks) { place.check_table(ticks, edit problems) }
     for part<F> in Self {
       name = name_of(part.name, part.index)
       inner = place.field(name, part.note).under(Self.facts.rules, part.name)
@@ -241,6 +250,7 @@ every record of Checked is Checked {
 
 every wrapper of Checked is Checked {
   fn visit(self, place: Place, edit problems: List<Problem>) {
+    if @tick_table() is some(ticks) { place.check_table(ticks, edit problems) }
     for part<F> in Self {
       self[part].visit(place.under(Self.facts.rules, ""), edit problems)
     }
@@ -249,6 +259,7 @@ every wrapper of Checked is Checked {
 
 every variant of Checked is Checked {
   fn visit(self, place: Place, edit problems: List<Problem>) {
+    if @tick_table() is some(ticks) { place.check_table(ticks, edit problems) }
     match self {
       for case(values) => {
         in_case = place.field(case.name, case.note)

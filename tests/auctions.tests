@@ -56,3 +56,50 @@ test "settings that pass give prices, or say that no tick fits" {
   expect segment.collar.prices(segment.ticks, 1_002) == Prices { lower: 995, upper: 1_010 }
   expect segment.collar.prices(segment.ticks, 102) fails :no_valid_tick
 }
+
+// This venue's rows include their top price, and have a setting that a Band doesn't.
+data Row { first: Int, last: Int, step: Int, lot: Int = 1 }
+
+Row is Checked { lot as Range.between(1, 100) }
+
+data Ladder { rows: List<Row> }
+
+Ladder is Checked {
+  rows as Range.between(0, 1_000_000)
+
+  fn tick_table(self) -> TickTable? {
+    TickTable {
+      bands: @rows.map(row => Band { from: row.first, to: row.last + 1, tick: row.step }),
+    }
+  }
+}
+
+test "a table of the venue's own design is checked as a table, and so are its fields" {
+  first = Row { first: 0, last: 99, step: 1 }
+  expect report(Ladder { rows: [first, Row { first: 100, last: 999, step: 5 }] }) == []
+  expect report(Ladder { rows: [first, Row { first: 101, last: 999, step: 5, lot: 0 }] })
+    == ["there's a gap before bands[1]", "rows[1].lot: 0 is outside its range (1 to 100)"]
+}
+
+type Regime = continuous | flat(Int)
+
+Regime is Checked {
+  flat as Range.at_most(50)
+
+  fn tick_table(self) -> TickTable? {
+    :flat(tick) = self else return none
+    TickTable { bands: [Band { from: 0, tick }] }
+  }
+}
+
+type FlatTick = distinct Int where it <= 50
+
+FlatTick is Checked {
+  fn tick_table(self) -> TickTable? { TickTable { bands: [Band { from: 0, tick: Int(self) }] } }
+}
+
+test "a variant or a distinct type may stand for a table too" {
+  expect report(Regime.continuous) == []
+  expect report(Regime.flat(0)) == ["bands[0] has a tick that isn't positive"]
+  expect report(FlatTick(0)) == ["bands[0] has a tick that isn't positive"]
+}
