@@ -162,6 +162,13 @@ u8 is Checked {
   }
 }
 
+// Without this line, Size's own `where` would count as a range that the venue had declared.
+Size is Checked {
+  fn visit(self, place: Place, edit problems: List<Problem>) {
+    place.check_amount(Amount.of_whole(self), edit problems)
+  }
+}
+
 every Decimal is Checked {
   fn visit(self, place: Place, edit problems: List<Problem>) {
     place.check_amount(Amount.of_decimal(self), edit problems)

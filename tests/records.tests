@@ -78,6 +78,17 @@ test "a range in a where counts as declared, and a note may tighten it" {
   ]
 }
 
+type Few = Size where it <= 3
+
+data Counts { any_count: Size, few: Few, noted: Size }
+
+Counts is Checked { noted as Range.at_most(3) }
+
+test "a Size needs a range, as any other integer does" {
+  expect report(Counts { any_count: 1, few: 1, noted: 4 })
+    == ["any_count: no range is declared", "noted: 4 is outside its range (3 or less)"]
+}
+
 data Widths { signed: (i8, i16, i32, Int), unsigned: (u8, u16, u32, u64), float: F64 }
 
 Widths is Checked {
