@@ -24,6 +24,12 @@ internal fn Amount.of_float(number: F64) -> Amount {
   Amount { value: :float(number), text: "{number}" }
 }
 
+// An F32 counts as the decimal that it prints as. Widening 0.1 would put it above a bound of 0.1.
+internal fn Amount.of_f32(number: F32) -> Amount {
+  if not number.is_finite() { return Amount.of_float(number) }
+  Amount.of_float("{number}".to_float() else panic("a finite float prints as a number"))
+}
+
 internal fn Amount.of_duration(length: Duration) -> Amount {
   Amount { value: :duration(length), text: "{length}" }
 }

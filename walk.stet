@@ -181,6 +181,12 @@ F64 is Checked {
   }
 }
 
+F32 is Checked {
+  fn visit(self, place: Place, edit problems: List<Problem>) {
+    place.check_amount(Amount.of_f32(self), edit problems)
+  }
+}
+
 Duration is Checked {
   fn visit(self, place: Place, edit problems: List<Problem>) {
     place.check_amount(Amount.of_duration(self), edit problems)

@@ -129,3 +129,14 @@ Private is Checked {
 test "a record may lend its private fields, and skip some" {
   expect report(Private { most: 6, cache: 1 }) == ["most: 6 is outside its range (5 or less)"]
 }
+
+data Narrow { share: F32 }
+
+Narrow is Checked { share as Range.between(Percent(0), Percent(0.1)) }
+
+test "an F32 is checked as it's written" (share: F32) {
+  expect report(Narrow { share }).is_empty() == (0.0 <= share <= 0.1)
+  expect report(Narrow { share: 0.1 }) == []
+  expect report(Narrow { share: 0.11 }) == ["share: 0.11 is outside its range (0 to 0.1)"]
+  expect report(Narrow { share: each<F32>(1.0 / 0.0, 0.0 / 0.0) }).size == 1
+}
