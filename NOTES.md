@@ -12,3 +12,14 @@
 4. A reported collar price is never outside the unrounded collar, and the lower never exceeds the upper.
 5. Rounding never shuts out a valid price that the unrounded collar allows.
 6. If no valid tick fits inside a collar, I'm told so, and get no prices.
+
+## Other rules
+- Bands that overlap or are out of order don't pass, and nor does a table with no bands. Nothing is sorted first.
+- Zero is a valid price, and none is negative. A collar that reaches 100% or more below its reference has a lower price of zero.
+- A reference price needn't be on a tick, or inside the table, and so may lie outside the reported prices.
+- A collar with a negative percentage doesn't pass, whatever its range allows.
+- `prices` doesn't know a collar's declared range. Only `check` tests that.
+- A range of the wrong kind is a problem, such as seconds on a count, a number on a Duration, or any limit on a Text or a Bool.
+- A Map's keys aren't checked, and an optional that's absent passes.
+- The bounds of an integer type such as u8 or Size aren't a declared range. Nor is a `where` condition that joins a range to something else with `and`.
+- Integers and Decimals are compared exactly. A float is compared with the float nearest to each bound, and NaN meets no bound.

@@ -1,2 +1,80 @@
 # auctionsheet
-A Stet package that checks a venue's auction settings before a change is approved, and rounds its collars inward to valid ticks.
+A Stet package that checks a venue's auction settings before a change is approved. It walks a record of the venue's own design, checks each field against its declared range and each tick table for its form, and rounds collars inward to valid ticks.
+
+Add it to your program with `stet add PATH/TO/THIS/FOLDER venue/auctionsheet`.
+
+```stet
+import venue/auctionsheet { Band, Checked, Collar, Percent, Range, TickTable }
+
+data Settings { ticks: TickTable, collar: Collar, most_extensions: Int, extension: Duration }
+
+Settings is Checked {
+  collar as Range.between(Percent(0.5), Percent(20))
+  most_extensions as Range.between(0, 3)
+  extension as Range.between(30s, 10m)
+}
+
+fn main() -> u8 {
+  settings = Settings {
+    ticks: TickTable {
+      bands: [Band { from: 0, to: 10_000, tick: 5 }, Band { from: 10_000, tick: 50 }],
+    },
+    collar: Collar { below: 5, above: 5 },
+    most_extensions: 2,
+    extension: 2m,
+  }
+
+  // With most_extensions: 4, this prints "most_extensions: 4 is outside its range (0 to 3)".
+  problems = auctionsheet.check(settings)
+  for problem in problems { Console.print("{problem}") }
+  if not problems.is_empty() { return 1 }
+
+  // The unrounded collar is from 9,509.5 to 10,510.5, so this prints "9510 to 10500".
+  prices = settings.collar.prices(settings.ticks, 10_010)
+  Console.print("{prices.lower} to {prices.upper}")
+  0
+}
+```
+demo/main.stet is a longer example.
+
+## Calls
+| Call | What it does |
+|-|-|
+| `check(settings)` | Lists every `Problem` in the record, each with a `path` and a `fault`. The settings pass if there are none. |
+| `ticks.faults()` | Lists what's wrong with one `TickTable`. |
+| `collar.prices(ticks, reference)` | Returns the `lower` and `upper` valid prices inside the collar, or fails with `:no_valid_tick`. Bad input fails with `:bad_table`, `:negative_percent`, `:negative_reference` or `:too_large` (the collar's top doesn't fit an Int). |
+
+Prices are Ints, in the venue's smallest unit. A `Band` runs from `from` up to but not including `to`, and the last may leave `to` out. Its valid prices are the multiples of its `tick`. A `Percent` has four decimal places, and 2.5 means 2.5%.
+
+## Declaring ranges
+A record's `is Checked` line gives each field `Range.between(low, high)`, `Range.at_least(low)`, `Range.at_most(high)` or `Range.unlimited()`. Both ends are included. Bounds are Ints, Durations or Decimals, so write a fraction as `Percent(0.5)` or with a Decimal of your own.
+
+- **Every number and Duration needs a range,** and is a problem without one. A range in a `where`, such as `Int where 0 <= it <= 9`, counts too, though a value outside it can't be made at all, so it never shows in a report.
+- **A range covers all that's inside its field:** a list's items, a Map's values, both sides of a `Collar`, or the tick sizes of a `TickTable` (which needs no range). A value has to meet every range that covers it.
+- **The walk goes through** records, tuples, variants, optionals, lists, arrays, Sets, Maps, Boxes, and refined and distinct types. It checks integers of up to 64 bits, Decimals, floats and Durations. Texts, Bools, Chars, dates and Moments need no range.
+- **Any other field stops the build.** Write `skip field` in the line to leave it out. A record with private fields also says `may read` there.
+
+A venue whose tick table has its own design says how to read it as bands. Its fields are still checked as usual.
+
+```stet
+data Row { start: Int, end: Int?, step: Int }
+data Ladder { rows: List<Row> }
+
+Ladder is Checked {
+  rows as Range.at_least(0)
+
+  fn tick_table(self) -> TickTable? {
+    TickTable { bands: @rows.map(row => Band { from: row.start, to: row.end, tick: row.step }) }
+  }
+}
+```
+
+## What's proved
+For every table, collar and reference price:
+- `faults` finds nothing exactly when a table's bands start at zero, rise strictly, leave no gaps and have positive ticks. In such a table, each price from zero to the table's end is in exactly one band.
+- Both reported prices are on a valid tick of the band that contains them, neither is outside the unrounded collar, and the lower never exceeds the upper.
+- No valid price inside the unrounded collar is left outside the reported ones.
+- `prices` refuses just the bad input that's listed above. On any other, it fails with `:no_valid_tick` exactly when no valid tick fits.
+
+## What's only tested
+The walk is only tested: that it reaches every field, table and collar, and compares each value rightly with its ranges. So are the paths, the messages, and which faults a bad table is said to have.
