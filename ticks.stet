@@ -76,6 +76,7 @@ internal fn TickTable.round_inward(self, low: Int, high: Int) -> Prices? {
         and (at == @bands.size or prices.upper < @bands[at].from)
     }
 
+    // What's found so far spans each price from low to high that an earlier band allows.
     invariant every price: Int {
       every i in 0..at {
         if low <= price <= high and @bands[i].allows(price) {
@@ -142,8 +143,6 @@ pub spec fn TickTable.allows(self, price: Int) -> Bool {
 pub proof fn no_price_has_two_bands(ticks: TickTable, price: Int, i: Int, j: Int) {
   require ticks.is_well_formed(), 0 <= i < j < ticks.bands.size
   claim not (ticks.bands[i].contains(price) and ticks.bands[j].contains(price))
-
-  later_bands_are_higher(ticks, i, j)
 }
 
 // Nor does it leave a price without a tick, from zero to the end of its last band.
@@ -153,11 +152,4 @@ pub proof fn every_price_has_a_band(ticks: TickTable, price: Int, last: Int) {
   claim any band in ticks.bands { band.contains(price) }
 
   if price < ticks.bands[last].from { every_price_has_a_band(ticks, price, last - 1) }
-}
-
-proof fn later_bands_are_higher(ticks: TickTable, i: Int, j: Int) {
-  require ticks.is_well_formed(), 0 <= i < j < ticks.bands.size
-  claim ticks.bands[i].to is some(end) and end <= ticks.bands[j].from
-
-  if i < j - 1 { later_bands_are_higher(ticks, i, j - 1) }
 }
