@@ -60,6 +60,11 @@ test "a bad table's message has each of its faults" {
     == "the tick table isn't well formed: bands[0] doesn't start at zero, and there's a gap before bands[1]"
 }
 
+test "each other refusal has its own message" {
+  expect "{CollarError.negative_reference}" == "a reference price can't be negative"
+  expect "{CollarError.too_large}" == "the top of the collar is too large for an Int"
+}
+
 type Width = Int where 1 <= it <= 40
 type Tick = Int where 1 <= it <= 25
 type Reference = Int where 0 <= it <= 300

@@ -47,4 +47,5 @@ test "a range prints as it was declared" {
   expect "{Range.between(Cents(0.5), Cents(20))}" == "0.5 to 20"
   expect "{Range.at_least(30s)}" == "30s or more"
   expect "{Range.at_most(-3)}" == "-3 or less"
+  expect "{Range.unlimited()}" == "unlimited"
 }

@@ -29,6 +29,24 @@ test "a range on a table limits its ticks, and not its prices" {
   expect report(Fine { ticks: sound }) == ["ticks.bands[1].tick: 5 is outside its range (1 to 2)"]
 }
 
+test "a range on a table reaches every band, from the first to the last" {
+  sizes = [each(1..=3), each(1..=3), each(1..=3)]
+  bands = List.filled_by(3, at => Band { from: at * 10, to: at * 10 + 10, tick: sizes[at] })
+  too_coarse = [0, 1, 2].filter(at => sizes[at] == 3)
+  expect report(Fine { ticks: TickTable { bands } })
+    == too_coarse.map(at => "ticks.bands[{at}].tick: 3 is outside its range (1 to 2)")
+}
+
+test "a table that has a range is still checked for its form" {
+  expect report(Fine { ticks: TickTable { bands: [] } }) == ["ticks: the table has no bands"]
+  expect report(Fine { ticks: gapped }) == [
+    "ticks: bands[0] has a tick that isn't positive",
+    "ticks: there's a gap before bands[1]",
+    "ticks.bands[0].tick: 0 is outside its range (1 to 2)",
+    "ticks.bands[1].tick: 5 is outside its range (1 to 2)",
+  ]
+}
+
 test "each side of a collar has to be in range, and can't be negative" {
   expect report(Segment { collar: Collar { below: 20.0001, above: -1 } }) == [
     "collar.below: 20.0001 is outside its range (20 or less)",

@@ -50,6 +50,32 @@ test "a value has to meet every range that covers it" {
     == ["held.fixed: 4 is outside its range (3 or less)"]
 }
 
+test "a value that breaks two ranges is reported for each, the outer one first" {
+  expect report(Holder { held: Limit.fixed(6) }) == [
+    "held.fixed: 6 is outside its range (1 to 5)",
+    "held.fixed: 6 is outside its range (3 or less)",
+  ]
+}
+
+data Loose<T> { loose: T }
+
+Loose<T: Checked> is Checked { loose as Range.unlimited() }
+
+test "an unlimited range doesn't lift another, whether it's inside or outside" {
+  expect paths(Loose { loose: 6 }) == ["held.loose"]
+  expect report(Loose { loose: Holder { held: 6 } })
+    == ["loose.held: 6 is outside its range (1 to 5)"]
+}
+
+test "a limit on what isn't a number is a problem, once for each limit" {
+  expect paths(Moment.epoch()) == ["held"]
+  expect paths('N') == ["held"]
+  expect paths(each(true, false)) == ["held"]
+  expect paths<Str>("North") == ["held"]
+  expect paths<Text>("North") == ["held"]
+  expect paths(Holder { held: Loose { loose: true } }) == ["held.held.loose", "held.held.loose"]
+}
+
 data Capped { counts: List<Int> } where counts.size <= 3
 
 test "a where that limits a list's size doesn't declare a range for its items" {
