@@ -1,5 +1,6 @@
 // The walk through a venue's settings record.
 
+import time { Date, TimeOfDay, YearMonth }
 import type_parts { Array, Optional, Rule, Slice }
 import ./collar { Collar, CollarError }
 import ./ranges { Amount, Range }
@@ -210,6 +211,19 @@ Str is Checked {
 }
 
 Moment is Checked {
+  fn visit(self, place: Place, edit problems: List<Problem>) { place.check_label(edit problems) }
+}
+
+// Without these lines, a date would be walked as a record, and a range would apply to its parts.
+Date is Checked {
+  fn visit(self, place: Place, edit problems: List<Problem>) { place.check_label(edit problems) }
+}
+
+YearMonth is Checked {
+  fn visit(self, place: Place, edit problems: List<Problem>) { place.check_label(edit problems) }
+}
+
+TimeOfDay is Checked {
   fn visit(self, place: Place, edit problems: List<Problem>) { place.check_label(edit problems) }
 }
 

@@ -116,6 +116,25 @@ data Labels { code: Char, name: Str, day: time.Date, opens: time.TimeOfDay, chan
 
 test "names, dates and times need no range" (day: time.Date, opens: time.TimeOfDay, at: Moment) {
   expect report(Labels { code: 'N', name: "North", day, opens, changed: at }) == []
+  expect report(day.year_month()) == []
+}
+
+data Calendar { day: time.Date, month: time.YearMonth, opens: time.TimeOfDay }
+
+Calendar is Checked {
+  day as Range.between(1, 3000)
+  month as Range.between(1, 3000)
+  opens as Range.between(0, 23)
+}
+
+test "a limit on a date or a time of day is a problem, and isn't applied to its parts" {
+  day = time.Date { year: 2027, month: 1, day: 7 }
+  opens = time.TimeOfDay { hour: 9, minute: each(0, 30), second: 0, ms: 0 }
+  expect report(Calendar { day, month: day.year_month(), opens }) == [
+    "day: its range (1 to 3000) is for another kind of value",
+    "month: its range (1 to 3000) is for another kind of value",
+    "opens: its range (0 to 23) is for another kind of value",
+  ]
 }
 
 type Private { most: Int, cache: Int }
