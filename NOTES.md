@@ -19,7 +19,7 @@
 - A reference price needn't be on a tick, or inside the table, and so may lie outside the reported prices.
 - A collar with a negative percentage doesn't pass, whatever its range allows.
 - `prices` doesn't know a collar's declared range. Only `check` tests that.
-- A range of the wrong kind is a problem, such as seconds on a count, a number on a Duration, or any limit on a Text, a Bool, a Char, a Moment, a date, a month or a time of day.
+- A range of the wrong kind is a problem, such as seconds on a count, a number on a Duration, or any limit on a Text, a Bool, a Char, a Moment, a date, a month, a time of day, a variant whose cases all hold nothing, or one such case.
 - A Map's keys aren't checked, and an optional that's absent passes.
 - The bounds of an integer type such as u8 or Size aren't a declared range. Nor is a `where` condition that joins a range to something else with `and`.
 - Integers and Decimals are compared exactly. A float is compared with the float nearest to each bound, and NaN meets no bound.

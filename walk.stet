@@ -287,8 +287,14 @@ every wrapper of Checked is Checked {
 every variant of Checked is Checked {
   fn visit(self, place: Place, edit problems: List<Problem>) {
     if @tick_table() is some(ticks) { place.check_table(ticks, edit problems) }
+    if not holds_values<Self>() { place.check_label(edit problems) }
     match self {
       for case(values) => {
+        // A range from outside is for the other cases, but this one's own would limit nothing.
+        if case.size == 0 {
+          Place { path: place.path }.field(case.name, case.note).check_label(edit problems)
+        }
+
         in_case = place.field(case.name, case.note)
         for part<F> in case {
           if case.size == 1 {
@@ -300,6 +306,15 @@ every variant of Checked is Checked {
       }
     }
   }
+}
+
+// If none of its cases holds a value, a variant is just a choice of names.
+fn holds_values<V: variant of Checked>() -> Bool {
+  for case in V {
+    if case.size > 0 { return true }
+  }
+
+  false
 }
 
 // The parts of a tuple, and often those of a case, have no names.

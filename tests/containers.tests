@@ -44,6 +44,24 @@ test "only the case that a variant holds is checked" {
   expect paths(Limit.stepped(0, 1)) == ["held.stepped.first"]
 }
 
+type Style = call | continuous
+
+test "a limit on a choice of names is a problem, as it is on a Bool" {
+  style = each(Style.all)
+  expect report(Holder { held: style }) == ["held: its range (1 to 5) is for another kind of value"]
+  expect report(Loose { loose: style }) == []
+  expect report(style) == []
+}
+
+type Pause = skipped | after(Int)
+
+Pause is Checked { skipped as Range.at_most(3), after as Range.at_most(3) }
+
+test "so is a limit that's declared on a case that holds nothing" {
+  expect report(Pause.skipped) == ["skipped: its range (3 or less) is for another kind of value"]
+  expect report(Pause.after(3)) == []
+}
+
 test "a value has to meet every range that covers it" {
   expect report(Holder { held: Limit.fixed(0) }) == ["held.fixed: 0 is outside its range (1 to 5)"]
   expect report(Holder { held: Limit.fixed(4) })
