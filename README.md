@@ -54,6 +54,8 @@ A record's `is Checked` line gives each field `Range.between(low, high)`, `Range
 - **The walk goes through** records, tuples, variants, optionals, lists, arrays, Sets, Maps, Boxes, and refined and distinct types. It checks integers of up to 64 bits, Decimals, floats and Durations. Texts, Bools, Chars, dates and Moments need no range.
 - **Any other field stops the build.** Write `skip field` in the line to leave it out. A record with private fields also says `may read` there.
 
+A bare list, array or slice of `Band`s is checked as a tick table too. Unlike a `TickTable` it needs a range, which covers its prices as well as its ticks.
+
 A venue whose tick table has its own design says how to read it as bands. Its fields are still checked as usual.
 
 ```stet

@@ -4,7 +4,7 @@ import time { Date, TimeOfDay, YearMonth }
 import type_parts { Array, Optional, Rule, Slice }
 import ./collar { Collar, CollarError }
 import ./ranges { Amount, Range }
-import ./ticks { TableFault, TickTable }
+import ./ticks { Band, TableFault, TickTable }
 
 // The path leads from the record to the setting, as in "extension.longest".
 pub data Problem { path: Text, fault: Fault }
@@ -15,6 +15,7 @@ pub type Fault =
   | unsuitable_range(Range)
   | bad_table(TableFault)
   | negative_percent
+  | band_outside_table
 
 Problem is Shown {
   fn text(self) -> Text {
@@ -24,6 +25,7 @@ Problem is Shown {
       :unsuitable_range(range) => "its range ({range}) is for another kind of value"
       :bad_table(fault) => "{fault}"
       :negative_percent => "{CollarError.negative_percent}"
+      :band_outside_table => "this band isn't in a tick table"
     }
 
     if @path.is_empty() { reason } else { "{@path}: {reason}" }
@@ -37,6 +39,10 @@ pub trait Checked reads {
   // A type that's a tick table of the venue's own design gives this, to be checked as one too.
   tick_table(self) -> TickTable? uses nothing { none }
 
+  // A list of Bands is a tick table, even if it's empty.
+  internal const is_band: Bool = false
+  internal as_band(self) -> Band? uses nothing { none }
+
   internal visit(self, place: Place, edit problems: List<Problem>) uses nothing
 
   else "Give a type of your own a line for Checked with `may read`, or else `skip` the field."
@@ -44,7 +50,12 @@ pub trait Checked reads {
 
 // Where the walk is. A range covers all that's inside the field that declares it, so several may
 // apply at once.
-internal type Place { path: Text = "", ranges: List<Range> = [], has_where_range: Bool = false }
+internal type Place {
+  path: Text = "",
+  ranges: List<Range> = [],
+  has_where_range: Bool = false,
+  is_in_table: Bool = false,
+}
 
 internal fn problems_in(settings: any Checked) -> List<Problem> {
   var problems = List<Problem>()
@@ -55,10 +66,16 @@ internal fn problems_in(settings: any Checked) -> List<Problem> {
 fn Place.field(self, name: Str, range: Range?) -> Place {
   var ranges = @ranges
   if range is some(declared) { ranges.push(declared) }
-  Place { path: if @path.is_empty() { name } else { "{@path}.{name}" }, ranges }
+  Place {
+    path: if @path.is_empty() { name } else { "{@path}.{name}" },
+    ranges,
+    is_in_table: @is_in_table,
+  }
 }
 
-fn Place.item(self, key: any Shown) -> Place { Place { path: "{@path}[{key}]", ranges: @ranges } }
+fn Place.item(self, key: any Shown) -> Place {
+  Place { path: "{@path}[{key}]", ranges: @ranges, is_in_table: @is_in_table }
+}
 
 // No value can break its type's `where`, so a range there needs no test, but it counts as declared.
 fn Place.under(self, rules: [Rule], part: Str) -> Place {
@@ -86,6 +103,26 @@ fn Place.check_table(self, ticks: TickTable, edit problems: List<Problem>) {
   for fault in ticks.faults() { problems.push(@problem(:bad_table(fault))) }
 }
 
+// Checks the table that a value stands for, if any, and returns the place for the value's parts.
+fn Place.enter(self, stands_for: TickTable?, edit problems: List<Problem>) -> Place {
+  ticks = stands_for else return self
+  @check_table(ticks, edit problems)
+  Place { ..self, is_in_table: true }
+}
+
+fn Place.check_items<T: Checked>(self, items: [T], edit problems: List<Problem>) {
+  inside = @enter(table_of(items), edit problems)
+  for at, item in items { item.visit(inside.item(at), edit problems) }
+}
+
+fn table_of<T: Checked>(items: [T]) -> TickTable? {
+  if T.is_band {
+    TickTable { bands: items.filter_map(item => item.as_band()) }
+  } else {
+    none
+  }
+}
+
 // A name or a flag needs no range. One that has a range would seem to be checked when it isn't.
 fn Place.check_label(self, edit problems: List<Problem>) {
   for range in @ranges {
@@ -101,6 +138,20 @@ TickTable is Checked {
     for at, band in @bands {
       band.tick.visit(place.field("bands", none).item(at).field("tick", none), edit problems)
     }
+  }
+}
+
+// Only a whole table can be checked for its form, so a Band on its own would pass with a zero tick.
+Band is Checked {
+  is_band = true
+
+  fn as_band(self) -> Band? { self }
+
+  fn visit(self, place: Place, edit problems: List<Problem>) {
+    if not place.is_in_table { problems.push(place.problem(:band_outside_table)) }
+    @from.visit(place.field("from", none), edit problems)
+    @to.visit(place.field("to", none), edit problems)
+    @tick.visit(place.field("tick", none), edit problems)
   }
 }
 
@@ -235,19 +286,19 @@ Optional<T: Checked> is Checked {
 
 List<T: Checked> is Checked {
   fn visit(self, place: Place, edit problems: List<Problem>) {
-    for at, item in self { item.visit(place.item(at), edit problems) }
+    place.check_items(self, edit problems)
   }
 }
 
 Slice<T: Checked> is Checked {
   fn visit(self, place: Place, edit problems: List<Problem>) {
-    for at, item in self { item.visit(place.item(at), edit problems) }
+    place.check_items(self, edit problems)
   }
 }
 
 Array<T: Checked, n> is Checked {
   fn visit(self, place: Place, edit problems: List<Problem>) {
-    for at, item in self { item.visit(place.item(at), edit problems) }
+    place.check_items(self, edit problems)
   }
 }
 
@@ -266,10 +317,10 @@ Map<K: Key + Shown, V: Checked> is Checked {
 
 every record of Checked is Checked {
   fn visit(self, place: Place, edit problems: List<Problem>) {
-    if @tick_table() is some(ticks) { place.check_table(ticks, edit problems) }
+    inside = place.enter(@tick_table(), edit problems)
     for part<F> in Self {
       name = name_of(part.name, part.index)
-      inner = place.field(name, part.note).under(Self.facts.rules, part.name)
+      inner = inside.field(name, part.note).under(Self.facts.rules, part.name)
       self[part].visit(inner, edit problems)
     }
   }
@@ -277,16 +328,16 @@ every record of Checked is Checked {
 
 every wrapper of Checked is Checked {
   fn visit(self, place: Place, edit problems: List<Problem>) {
-    if @tick_table() is some(ticks) { place.check_table(ticks, edit problems) }
+    inside = place.enter(@tick_table(), edit problems)
     for part<F> in Self {
-      self[part].visit(place.under(Self.facts.rules, ""), edit problems)
+      self[part].visit(inside.under(Self.facts.rules, ""), edit problems)
     }
   }
 }
 
 every variant of Checked is Checked {
   fn visit(self, place: Place, edit problems: List<Problem>) {
-    if @tick_table() is some(ticks) { place.check_table(ticks, edit problems) }
+    inside = place.enter(@tick_table(), edit problems)
     if not holds_values<Self>() { place.check_label(edit problems) }
     match self {
       for case(values) => {
@@ -295,7 +346,7 @@ every variant of Checked is Checked {
           Place { path: place.path }.field(case.name, case.note).check_label(edit problems)
         }
 
-        in_case = place.field(case.name, case.note)
+        in_case = inside.field(case.name, case.note)
         for part<F> in case {
           if case.size == 1 {
             values[part].visit(in_case, edit problems)

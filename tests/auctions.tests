@@ -121,3 +121,58 @@ test "a variant or a distinct type may stand for a table too" {
   expect report(Regime.flat(0)) == ["bands[0] has a tick that isn't positive"]
   expect report(FlatTick(0)) == ["bands[0] has a tick that isn't positive"]
 }
+
+data Bare<T> { ticks: T }
+
+Bare<T: Checked> is Checked { ticks as Range.at_least(0) }
+
+test "a bare list, slice or array of Bands is checked as a table" {
+  faults: List<Text> = [
+    "ticks: bands[0] has a tick that isn't positive",
+    "ticks: there's a gap before bands[1]",
+  ]
+
+  expect report(Bare { ticks: gapped.bands }) == faults
+  expect report(Bare { ticks: gapped.bands[..] }) == faults
+  expect report(Bare { ticks: [gapped.bands[0], gapped.bands[1]] }) == faults
+  expect report(Bare { ticks: List<Band>() }) == ["ticks: the table has no bands"]
+
+  expect report(Bare { ticks: sound.bands }) == []
+  expect report(Bare { ticks: sound.bands[..] }) == []
+  expect report(Bare { ticks: [sound.bands[0], sound.bands[1]] }) == []
+}
+
+test "a range on a bare list of Bands covers its prices too, and it needs one" {
+  expect report(Bare { ticks: [Band { from: -1, to: -1, tick: -1 }] }).last_items(3) == [
+    "ticks[0].from: -1 is outside its range (0 or more)",
+    "ticks[0].to: -1 is outside its range (0 or more)",
+    "ticks[0].tick: -1 is outside its range (0 or more)",
+  ]
+
+  expect report([Band { from: 0, tick: 1 }])
+    == ["[0].from: no range is declared", "[0].tick: no range is declared"]
+}
+
+test "a Band that's in no table doesn't pass, since its form can't be checked" {
+  band = Band { from: 0, tick: each(0, 1) }
+  expect report(Bare { ticks: band }) == ["ticks: this band isn't in a tick table"]
+  expect report(Bare { ticks: Map.of_pairs([(0, band)]) })
+    == ["ticks[0]: this band isn't in a tick table"]
+  expect report(Bare { ticks: [some(band)] }) == ["ticks[0]: this band isn't in a tick table"]
+}
+
+data ByName { bands: Map<Text, Band>, is_table: Bool = true }
+
+ByName is Checked {
+  bands as Range.at_least(0)
+
+  fn tick_table(self) -> TickTable? {
+    if @is_table { TickTable { bands: @bands.values() } } else { none }
+  }
+}
+
+test "a table of the venue's own design may keep its Bands in any way" {
+  bands = Map.of_pairs<Text, Band>([("low", sound.bands[0]), ("high", sound.bands[1])])
+  expect report(ByName { bands }) == []
+  expect report(ByName { bands, is_table: false }).size == 2
+}
