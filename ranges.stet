@@ -10,11 +10,14 @@ const exact_places = 18
 
 internal fn Amount.of_whole(number: i128) -> Amount {
   proved require -(1 << 64) <= number <= 1 << 64
+  claim result.value is :exact(steps) and steps == steps_in(number)
 
   Amount { value: :exact(number * 1_000_000_000_000_000_000), text: "{number}" }
 }
 
 internal fn Amount.of_decimal<D: Decimal>(number: D) -> Amount {
+  claim result.value is :exact(steps) and steps == steps_in_decimal(number)
+
   scale = Int(10).checked_pow(exact_places - D.places) else panic("a Decimal has at most 18 places")
   text = number.text().without_trailing_zeros()
   Amount { value: :exact(i128(number.units) * scale), text }
@@ -59,6 +62,7 @@ fn Amount.nearest_float(self) -> F64 {
 // What a range's end can be. A float can't, since it would blur the edge for exact settings.
 pub trait Bound {
   internal amount(self) -> Amount uses nothing
+    claim result.value is not :float(_)
 
   else "A bound is an Int, a Duration or a Decimal, such as Percent(0.5)."
 }
@@ -77,6 +81,7 @@ every Decimal is Bound {
 
 // The values that a setting may have. Both ends are included.
 pub type Range { low: Amount?, high: Amount? }
+  claim @low?.value is not some(:float(_)) and @high?.value is not some(:float(_))
 
 Range is Equal
 
@@ -104,7 +109,41 @@ Range is Shown {
 
 // Returns none if the range is of another kind than the amount.
 internal fn Range.includes(self, amount: Amount) -> Bool? {
+  claim (result == some(true)) == match amount.value {
+    :exact(steps) => @allows_steps(steps)
+    :float(number) => @allows_float(number)
+    :duration(length) => @allows_duration(length)
+  }
+
+  // A range of the wrong kind is never reported as a value that's outside it, nor the reverse.
+  claim (result is none) == [@low, @high].any(end => {
+    end is some(bound) and (bound.value is :duration(_)) != (amount.value is :duration(_))
+  })
+
   is_high_enough = if @low is some(low) { try is_at_most(low, amount) } else { true }
   is_low_enough = if @high is some(high) { try is_at_most(amount, high) } else { true }
   is_high_enough and is_low_enough
+}
+
+internal spec fn steps_in(number: Int) -> Int { number * Int(10).pow(18) }
+
+internal spec fn steps_in_decimal<D: Decimal>(number: D) -> Int {
+  number.units * Int(10).pow(18 - D.places)
+}
+
+// Each end that the range has is a number, and the number with these steps isn't beyond it.
+internal spec fn Range.allows_steps(self, steps: Int) -> Bool {
+  (if @low is some(low) { low.value is :exact(least) and least <= steps })
+    and (if @high is some(high) { high.value is :exact(most) and steps <= most })
+}
+
+internal spec fn Range.allows_duration(self, length: Duration) -> Bool {
+  (if @low is some(low) { low.value is :duration(least) and least <= length })
+    and (if @high is some(high) { high.value is :duration(most) and length <= most })
+}
+
+// This shares nearest_float with the code, so only tests check that.
+internal spec fn Range.allows_float(self, number: F64) -> Bool {
+  (if @low is some(low) { low.value is :exact(_) and low.nearest_float() <= number })
+    and (if @high is some(high) { high.value is :exact(_) and number <= high.nearest_float() })
 }

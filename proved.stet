@@ -1,0 +1,31 @@
+// Laws that take several calls to state, proved for the code that a venue runs.
+
+import ./collar { Percent }
+import ./ranges { Amount, Range }
+
+pub proof fn integers_are_compared_exactly(low: Int, high: Int, number: Int) {
+  require Int.min_value() <= number <= u64.max_value()
+
+  spec amount = Amount.of_whole(number)
+
+  claim Range.between(low, high).includes(amount) == some(low <= number <= high)
+  claim Range.at_least(low).includes(amount) == some(low <= number)
+  claim Range.at_most(high).includes(amount) == some(number <= high)
+  claim Range.unlimited().includes(amount) == some(true)
+}
+
+pub proof fn percentages_are_compared_exactly(low: Percent, high: Percent, percent: Percent) {
+  spec amount = Amount.of_decimal(percent)
+
+  claim Range.between(low, high).includes(amount) == some(low <= percent <= high)
+  claim Range.at_least(low).includes(amount) == some(low <= percent)
+  claim Range.at_most(high).includes(amount) == some(percent <= high)
+}
+
+pub proof fn durations_are_compared_exactly(low: Duration, high: Duration, length: Duration) {
+  spec amount = Amount.of_duration(length)
+
+  claim Range.between(low, high).includes(amount) == some(low <= length <= high)
+  claim Range.at_least(low).includes(amount) == some(low <= length)
+  claim Range.at_most(high).includes(amount) == some(length <= high)
+}
