@@ -2,7 +2,7 @@
 
 import time { Date, TimeOfDay, YearMonth }
 import type_parts { Array, Optional, Rule, Slice }
-import ./collar { Collar, CollarError }
+import ./collar { Collar, CollarError, Percent }
 import ./ranges { Amount, Range }
 import ./ticks { Band, TableFault, TickTable }
 
@@ -43,7 +43,7 @@ pub trait Checked reads {
   internal const is_band: Bool = false
   internal as_band(self) -> Band? uses nothing { none }
 
-  internal visit(self, place: Place, edit problems: List<Problem>) uses nothing
+  internal visit(self, place: Place) -> List<Problem> uses nothing
 
   else "Give a type of your own a line for Checked with `may read`, or else `skip` the field."
 }
@@ -57,11 +57,7 @@ internal type Place {
   is_in_table: Bool = false,
 }
 
-internal fn problems_in(settings: any Checked) -> List<Problem> {
-  var problems = List<Problem>()
-  settings.visit(Place {}, edit problems)
-  problems
-}
+internal fn problems_in(settings: any Checked) -> List<Problem> { settings.visit(Place {}) }
 
 fn Place.field(self, name: Str, range: Range?) -> Place {
   var ranges = @ranges
@@ -88,8 +84,9 @@ fn Place.under(self, rules: [Rule], part: Str) -> Place {
 
 fn Place.problem(self, fault: Fault) -> Problem { Problem { path: @path, fault } }
 
-fn Place.check_amount(self, amount: Amount, edit problems: List<Problem>) {
-  if @ranges.is_empty() and not @has_where_range { problems.push(@problem(:no_range)) }
+fn Place.check_amount(self, amount: Amount) -> List<Problem> {
+  if @ranges.is_empty() and not @has_where_range { return [@problem(:no_range)] }
+  var problems = List<Problem>()
   for range in @ranges {
     match range.includes(amount) {
       some(true) => {}
@@ -97,22 +94,30 @@ fn Place.check_amount(self, amount: Amount, edit problems: List<Problem>) {
       none => problems.push(@problem(:unsuitable_range(range)))
     }
   }
+
+  problems
 }
 
-fn Place.check_table(self, ticks: TickTable, edit problems: List<Problem>) {
-  for fault in ticks.faults() { problems.push(@problem(:bad_table(fault))) }
+fn Place.check_table(self, stands_for: TickTable?) -> List<Problem> {
+  ticks = stands_for else return []
+  ticks.faults().map(fault => @problem(:bad_table(fault)))
 }
 
-// Checks the table that a value stands for, if any, and returns the place for the value's parts.
-fn Place.enter(self, stands_for: TickTable?, edit problems: List<Problem>) -> Place {
-  ticks = stands_for else return self
-  @check_table(ticks, edit problems)
-  Place { ..self, is_in_table: true }
+// The place for the parts of a value that may stand for a table.
+fn Place.enter(self, stands_for: TickTable?) -> Place {
+  Place { ..self, is_in_table: @is_in_table or stands_for is not none }
 }
 
-fn Place.check_items<T: Checked>(self, items: [T], edit problems: List<Problem>) {
-  inside = @enter(table_of(items), edit problems)
-  for at, item in items { item.visit(inside.item(at), edit problems) }
+fn Place.check_item(self, key: any Shown, item: any Checked) -> List<Problem> {
+  item.visit(@item(key))
+}
+
+fn Place.check_items<T: Checked>(self, items: [T]) -> List<Problem> {
+  ticks = table_of(items)
+  inside = @enter(ticks)
+  var problems = @check_table(ticks)
+  for at, item in items { problems.append(inside.check_item(at, item)) }
+  problems
 }
 
 fn table_of<T: Checked>(items: [T]) -> TickTable? {
@@ -123,21 +128,29 @@ fn table_of<T: Checked>(items: [T]) -> TickTable? {
   }
 }
 
+fn Place.check_tick(self, at: Int, tick: Int) -> List<Problem> {
+  tick.visit(@field("bands", none).item(at).field("tick", none))
+}
+
+// A negative percentage gives no prices, so it doesn't pass whatever its range allows.
+fn Place.check_side(self, percent: Percent) -> List<Problem> {
+  problems = @check_amount(Amount.of_decimal(percent))
+  if percent < 0 { [@problem(:negative_percent)] + problems } else { problems }
+}
+
 // A name or a flag needs no range. One that has a range would seem to be checked when it isn't.
-fn Place.check_label(self, edit problems: List<Problem>) {
-  for range in @ranges {
-    if range != Range.unlimited() { problems.push(@problem(:unsuitable_range(range))) }
-  }
+fn Place.check_label(self) -> List<Problem> {
+  limits = @ranges.filter(range => range != Range.unlimited())
+  limits.map(range => @problem(:unsuitable_range(range)))
 }
 
 // A table needs no range. If it has one, that limits the sizes of its ticks.
 TickTable is Checked {
-  fn visit(self, place: Place, edit problems: List<Problem>) {
-    place.check_table(self, edit problems)
-    if place.ranges.is_empty() { return }
-    for at, band in @bands {
-      band.tick.visit(place.field("bands", none).item(at).field("tick", none), edit problems)
-    }
+  fn visit(self, place: Place) -> List<Problem> {
+    var problems = place.check_table(self)
+    if place.ranges.is_empty() { return problems }
+    for at, band in @bands { problems.append(place.check_tick(at, band.tick)) }
+    problems
   }
 }
 
@@ -147,215 +160,195 @@ Band is Checked {
 
   fn as_band(self) -> Band? { self }
 
-  fn visit(self, place: Place, edit problems: List<Problem>) {
+  fn visit(self, place: Place) -> List<Problem> {
+    var problems = List<Problem>()
     if not place.is_in_table { problems.push(place.problem(:band_outside_table)) }
-    @from.visit(place.field("from", none), edit problems)
-    @to.visit(place.field("to", none), edit problems)
-    @tick.visit(place.field("tick", none), edit problems)
+    problems.append(@from.visit(place.field("from", none)))
+    problems.append(@to.visit(place.field("to", none)))
+    problems + @tick.visit(place.field("tick", none))
   }
 }
 
-// A negative percentage gives no prices, so it doesn't pass whatever its range allows.
 Collar is Checked {
-  fn visit(self, place: Place, edit problems: List<Problem>) {
-    for (name, percent) in [("below", @below), ("above", @above)] {
-      side = place.field(name, none)
-      if percent < 0 { problems.push(side.problem(:negative_percent)) }
-      side.check_amount(Amount.of_decimal(percent), edit problems)
-    }
+  fn visit(self, place: Place) -> List<Problem> {
+    place.field("below", none).check_side(@below) + place.field("above", none).check_side(@above)
   }
 }
 
 Int is Checked {
-  fn visit(self, place: Place, edit problems: List<Problem>) {
-    place.check_amount(Amount.of_whole(self), edit problems)
-  }
+  fn visit(self, place: Place) -> List<Problem> { place.check_amount(Amount.of_whole(self)) }
 }
 
 i32 is Checked {
-  fn visit(self, place: Place, edit problems: List<Problem>) {
-    place.check_amount(Amount.of_whole(self), edit problems)
-  }
+  fn visit(self, place: Place) -> List<Problem> { place.check_amount(Amount.of_whole(self)) }
 }
 
 i16 is Checked {
-  fn visit(self, place: Place, edit problems: List<Problem>) {
-    place.check_amount(Amount.of_whole(self), edit problems)
-  }
+  fn visit(self, place: Place) -> List<Problem> { place.check_amount(Amount.of_whole(self)) }
 }
 
 i8 is Checked {
-  fn visit(self, place: Place, edit problems: List<Problem>) {
-    place.check_amount(Amount.of_whole(self), edit problems)
-  }
+  fn visit(self, place: Place) -> List<Problem> { place.check_amount(Amount.of_whole(self)) }
 }
 
 u64 is Checked {
-  fn visit(self, place: Place, edit problems: List<Problem>) {
-    place.check_amount(Amount.of_whole(self), edit problems)
-  }
+  fn visit(self, place: Place) -> List<Problem> { place.check_amount(Amount.of_whole(self)) }
 }
 
 u32 is Checked {
-  fn visit(self, place: Place, edit problems: List<Problem>) {
-    place.check_amount(Amount.of_whole(self), edit problems)
-  }
+  fn visit(self, place: Place) -> List<Problem> { place.check_amount(Amount.of_whole(self)) }
 }
 
 u16 is Checked {
-  fn visit(self, place: Place, edit problems: List<Problem>) {
-    place.check_amount(Amount.of_whole(self), edit problems)
-  }
+  fn visit(self, place: Place) -> List<Problem> { place.check_amount(Amount.of_whole(self)) }
 }
 
 u8 is Checked {
-  fn visit(self, place: Place, edit problems: List<Problem>) {
-    place.check_amount(Amount.of_whole(self), edit problems)
-  }
+  fn visit(self, place: Place) -> List<Problem> { place.check_amount(Amount.of_whole(self)) }
 }
 
 // Without this line, Size's own `where` would count as a range that the venue had declared.
 Size is Checked {
-  fn visit(self, place: Place, edit problems: List<Problem>) {
-    place.check_amount(Amount.of_whole(self), edit problems)
-  }
+  fn visit(self, place: Place) -> List<Problem> { place.check_amount(Amount.of_whole(self)) }
 }
 
 every Decimal is Checked {
-  fn visit(self, place: Place, edit problems: List<Problem>) {
-    place.check_amount(Amount.of_decimal(self), edit problems)
-  }
+  fn visit(self, place: Place) -> List<Problem> { place.check_amount(Amount.of_decimal(self)) }
 }
 
 F64 is Checked {
-  fn visit(self, place: Place, edit problems: List<Problem>) {
-    place.check_amount(Amount.of_float(self), edit problems)
-  }
+  fn visit(self, place: Place) -> List<Problem> { place.check_amount(Amount.of_float(self)) }
 }
 
 F32 is Checked {
-  fn visit(self, place: Place, edit problems: List<Problem>) {
-    place.check_amount(Amount.of_f32(self), edit problems)
-  }
+  fn visit(self, place: Place) -> List<Problem> { place.check_amount(Amount.of_f32(self)) }
 }
 
 Duration is Checked {
-  fn visit(self, place: Place, edit problems: List<Problem>) {
-    place.check_amount(Amount.of_duration(self), edit problems)
-  }
+  fn visit(self, place: Place) -> List<Problem> { place.check_amount(Amount.of_duration(self)) }
 }
 
 Bool is Checked {
-  fn visit(self, place: Place, edit problems: List<Problem>) { place.check_label(edit problems) }
+  fn visit(self, place: Place) -> List<Problem> { place.check_label() }
 }
 
 Char is Checked {
-  fn visit(self, place: Place, edit problems: List<Problem>) { place.check_label(edit problems) }
+  fn visit(self, place: Place) -> List<Problem> { place.check_label() }
 }
 
 Text is Checked {
-  fn visit(self, place: Place, edit problems: List<Problem>) { place.check_label(edit problems) }
+  fn visit(self, place: Place) -> List<Problem> { place.check_label() }
 }
 
 Str is Checked {
-  fn visit(self, place: Place, edit problems: List<Problem>) { place.check_label(edit problems) }
+  fn visit(self, place: Place) -> List<Problem> { place.check_label() }
 }
 
 Moment is Checked {
-  fn visit(self, place: Place, edit problems: List<Problem>) { place.check_label(edit problems) }
+  fn visit(self, place: Place) -> List<Problem> { place.check_label() }
 }
 
 // Without these lines, a date would be walked as a record, and a range would apply to its parts.
 Date is Checked {
-  fn visit(self, place: Place, edit problems: List<Problem>) { place.check_label(edit problems) }
+  fn visit(self, place: Place) -> List<Problem> { place.check_label() }
 }
 
 YearMonth is Checked {
-  fn visit(self, place: Place, edit problems: List<Problem>) { place.check_label(edit problems) }
+  fn visit(self, place: Place) -> List<Problem> { place.check_label() }
 }
 
 TimeOfDay is Checked {
-  fn visit(self, place: Place, edit problems: List<Problem>) { place.check_label(edit problems) }
+  fn visit(self, place: Place) -> List<Problem> { place.check_label() }
 }
 
 Optional<T: Checked> is Checked {
-  fn visit(self, place: Place, edit problems: List<Problem>) {
-    if self is some(value) { value.visit(place, edit problems) }
+  fn visit(self, place: Place) -> List<Problem> {
+    if self is some(value) { value.visit(place) } else { [] }
   }
 }
 
 List<T: Checked> is Checked {
-  fn visit(self, place: Place, edit problems: List<Problem>) {
-    place.check_items(self, edit problems)
-  }
+  fn visit(self, place: Place) -> List<Problem> { place.check_items(self) }
 }
 
 Slice<T: Checked> is Checked {
-  fn visit(self, place: Place, edit problems: List<Problem>) {
-    place.check_items(self, edit problems)
-  }
+  fn visit(self, place: Place) -> List<Problem> { place.check_items(self) }
 }
 
 Array<T: Checked, n> is Checked {
-  fn visit(self, place: Place, edit problems: List<Problem>) {
-    place.check_items(self, edit problems)
-  }
+  fn visit(self, place: Place) -> List<Problem> { place.check_items(self) }
 }
 
 Set<T: Checked + Key + Shown> is Checked {
-  fn visit(self, place: Place, edit problems: List<Problem>) {
-    for item in self { item.visit(place.item(item), edit problems) }
+  fn visit(self, place: Place) -> List<Problem> {
+    var problems = List<Problem>()
+    for item in self { problems.append(place.check_item(item, item)) }
+    problems
   }
 }
 
 // A key names a setting, and isn't one itself.
 Map<K: Key + Shown, V: Checked> is Checked {
-  fn visit(self, place: Place, edit problems: List<Problem>) {
-    for key, value in self { value.visit(place.item(key), edit problems) }
+  fn visit(self, place: Place) -> List<Problem> {
+    var problems = List<Problem>()
+    for key, value in self { problems.append(place.check_item(key, value)) }
+    problems
   }
 }
 
 every record of Checked is Checked {
-  fn visit(self, place: Place, edit problems: List<Problem>) {
-    inside = place.enter(@tick_table(), edit problems)
+  fn visit(self, place: Place) -> List<Problem> {
+    ticks = @tick_table()
+    inside = place.enter(ticks)
+    var problems = place.check_table(ticks)
     for part<F> in Self {
       name = name_of(part.name, part.index)
       inner = inside.field(name, part.note).under(Self.facts.rules, part.name)
-      self[part].visit(inner, edit problems)
+      problems.append(self[part].visit(inner))
     }
+
+    problems
   }
 }
 
 every wrapper of Checked is Checked {
-  fn visit(self, place: Place, edit problems: List<Problem>) {
-    inside = place.enter(@tick_table(), edit problems)
+  fn visit(self, place: Place) -> List<Problem> {
+    ticks = @tick_table()
+    inside = place.enter(ticks)
+    var problems = place.check_table(ticks)
     for part<F> in Self {
-      self[part].visit(inside.under(Self.facts.rules, ""), edit problems)
+      problems.append(self[part].visit(inside.under(Self.facts.rules, "")))
     }
+
+    problems
   }
 }
 
 every variant of Checked is Checked {
-  fn visit(self, place: Place, edit problems: List<Problem>) {
-    inside = place.enter(@tick_table(), edit problems)
-    if not holds_values<Self>() { place.check_label(edit problems) }
+  fn visit(self, place: Place) -> List<Problem> {
+    ticks = @tick_table()
+    inside = place.enter(ticks)
+    var problems = place.check_table(ticks)
+    if not holds_values<Self>() { problems.append(place.check_label()) }
     match self {
       for case(values) => {
         // A range from outside is for the other cases, but this one's own would limit nothing.
         if case.size == 0 {
-          Place { path: place.path }.field(case.name, case.note).check_label(edit problems)
+          problems.append(Place { path: place.path }.field(case.name, case.note).check_label())
         }
 
         in_case = inside.field(case.name, case.note)
         for part<F> in case {
           if case.size == 1 {
-            values[part].visit(in_case, edit problems)
+            problems.append(values[part].visit(in_case))
           } else {
-            values[part].visit(in_case.field(name_of(part.name, part.index), none), edit problems)
+            problems.append(values[part].visit(in_case.field(name_of(part.name, part.index), none)))
           }
         }
       }
     }
+
+    problems
   }
 }
 
