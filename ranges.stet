@@ -109,11 +109,7 @@ Range is Shown {
 
 // Returns none if the range is of another kind than the amount.
 internal fn Range.includes(self, amount: Amount) -> Bool? {
-  claim (result == some(true)) == match amount.value {
-    :exact(steps) => @allows_steps(steps)
-    :float(number) => @allows_float(number)
-    :duration(length) => @allows_duration(length)
-  }
+  claim (result == some(true)) == @allows(amount)
 
   // A range of the wrong kind is never reported as a value that's outside it, nor the reverse.
   claim (result is none) == [@low, @high].any(end => {
@@ -129,6 +125,14 @@ internal spec fn steps_in(number: Int) -> Int { number * Int(10).pow(18) }
 
 internal spec fn steps_in_decimal<D: Decimal>(number: D) -> Int {
   number.units * Int(10).pow(18 - D.places)
+}
+
+internal spec fn Range.allows(self, amount: Amount) -> Bool {
+  match amount.value {
+    :exact(steps) => @allows_steps(steps)
+    :float(number) => @allows_float(number)
+    :duration(length) => @allows_duration(length)
+  }
 }
 
 // Each end that the range has is a number, and the number with these steps isn't beyond it.

@@ -3,7 +3,7 @@
 import time { Date, TimeOfDay, YearMonth }
 import type_parts { Array, Optional, Rule, Slice }
 import ./collar { Collar, CollarError, Percent }
-import ./ranges { Amount, Range }
+import ./ranges { Amount, Range, steps_in }
 import ./ticks { Band, TableFault, TickTable }
 
 // The path leads from the record to the setting, as in "extension.longest".
@@ -43,6 +43,8 @@ pub trait Checked reads {
   internal const is_band: Bool = false
   internal as_band(self) -> Band? uses nothing { none }
 
+  // This has no claim on purpose. Each venue's release would have to prove it again for each of its
+  // own types, which takes a minute or fails on a wide record. The claims are on the steps below.
   internal visit(self, place: Place) -> List<Problem> uses nothing
 
   else "Give a type of your own a line for Checked with `may read`, or else `skip` the field."
@@ -85,6 +87,9 @@ fn Place.under(self, rules: [Rule], part: Str) -> Place {
 fn Place.problem(self, fault: Fault) -> Problem { Problem { path: @path, fault } }
 
 fn Place.check_amount(self, amount: Amount) -> List<Problem> {
+  claim result.is_empty()
+    == ((@ranges.size > 0 or @has_where_range) and every range in @ranges { range.allows(amount) })
+
   if @ranges.is_empty() and not @has_where_range { return [@problem(:no_range)] }
   var problems = List<Problem>()
   for range in @ranges {
@@ -99,8 +104,14 @@ fn Place.check_amount(self, amount: Amount) -> List<Problem> {
 }
 
 fn Place.check_table(self, stands_for: TickTable?) -> List<Problem> {
+  claim result.is_empty() == is_sound(stands_for)
+
   ticks = stands_for else return []
   ticks.faults().map(fault => @problem(:bad_table(fault)))
+}
+
+spec fn is_sound(stands_for: TickTable?) -> Bool {
+  if stands_for is some(ticks) { ticks.is_well_formed() }
 }
 
 // The place for the parts of a value that may stand for a table.
@@ -113,6 +124,13 @@ fn Place.check_item(self, key: any Shown, item: any Checked) -> List<Problem> {
 }
 
 fn Place.check_items<T: Checked>(self, items: [T]) -> List<Problem> {
+  spec each_in = @enter(table_of(items))
+
+  claim every at, item in items { each_in.check_item(at, item) returns _ }
+  claim result.is_empty()
+    == (is_sound(table_of(items))
+      and every at, item in items { each_in.check_item(at, item).is_empty() })
+
   ticks = table_of(items)
   inside = @enter(ticks)
   var problems = @check_table(ticks)
@@ -140,6 +158,8 @@ fn Place.check_side(self, percent: Percent) -> List<Problem> {
 
 // A name or a flag needs no range. One that has a range would seem to be checked when it isn't.
 fn Place.check_label(self) -> List<Problem> {
+  claim result.is_empty() == every range in @ranges { range == Range.unlimited() }
+
   limits = @ranges.filter(range => range != Range.unlimited())
   limits.map(range => @problem(:unsuitable_range(range)))
 }
@@ -147,6 +167,11 @@ fn Place.check_label(self) -> List<Problem> {
 // A table needs no range. If it has one, that limits the sizes of its ticks.
 TickTable is Checked {
   fn visit(self, place: Place) -> List<Problem> {
+    claim result.is_empty()
+      == (@is_well_formed() and every band in @bands {
+        every range in place.ranges { range.allows_steps(steps_in(band.tick)) }
+      })
+
     var problems = place.check_table(self)
     if place.ranges.is_empty() { return problems }
     for at, band in @bands { problems.append(place.check_tick(at, band.tick)) }
@@ -281,6 +306,9 @@ Array<T: Checked, n> is Checked {
 
 Set<T: Checked + Key + Shown> is Checked {
   fn visit(self, place: Place) -> List<Problem> {
+    claim every item in self { place.check_item(item, item) returns _ }
+    claim result.is_empty() == every item in self { place.check_item(item, item).is_empty() }
+
     var problems = List<Problem>()
     for item in self { problems.append(place.check_item(item, item)) }
     problems
@@ -290,6 +318,9 @@ Set<T: Checked + Key + Shown> is Checked {
 // A key names a setting, and isn't one itself.
 Map<K: Key + Shown, V: Checked> is Checked {
   fn visit(self, place: Place) -> List<Problem> {
+    claim every key, value in self { place.check_item(key, value) returns _ }
+    claim result.is_empty() == every key, value in self { place.check_item(key, value).is_empty() }
+
     var problems = List<Problem>()
     for key, value in self { problems.append(place.check_item(key, value)) }
     problems
