@@ -1,5 +1,8 @@
 // Laws that take several calls to state, proved for the code that a venue runs.
 
+part proofs/venue
+
+import ./auctionsheet { Band, Checked, Collar, TickTable, check }
 import ./collar { Percent }
 import ./ranges { Amount, Range }
 
