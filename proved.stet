@@ -1,7 +1,8 @@
 // Laws that take several calls to state, proved for the code that a venue runs.
 
-part proofs/venue
+part proofs/fields, proofs/venue
 
+import time { Date, TimeOfDay, YearMonth }
 import ./auctionsheet { Band, Checked, Collar, TickTable, check }
 import ./collar { Percent }
 import ./ranges { Amount, Range }
