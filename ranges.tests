@@ -34,6 +34,39 @@ test "a float can be compared with any exact bound" (whole: Int, units: Int) {
   expect Range.at_most(Fine.units(units)).includes(Amount.of_float(10.0)) == false
 }
 
+type Whole = Decimal(0)
+
+// Dividing two floats that are exact rounds just once, so this finds the bound's float without
+// text.
+fn expect_float_edge<D: Decimal + Bound>(bound: D) {
+  nearest = F64(bound.units) / F64(Int(10).pow(D.places))
+  range = Range.between(bound, bound)
+  expect range.includes(Amount.of_float(nearest)) == true
+  for bits in [nearest.bits() -% 1, nearest.bits() + 1] {
+    expect range.includes(Amount.of_float(F64.from_bits(bits))) == false
+  }
+}
+
+test "the floats on either side of a bound's nearest one aren't at that bound" (units: i32) {
+  scaled = Int(units) * each(1, 1_000)  // Trailing zeros are dropped only after the point.
+  expect_float_edge(Whole.units(scaled))
+  expect_float_edge(Cents.units(scaled))
+  expect_float_edge(Fine.units(scaled))
+}
+
+test "a Decimal is compared exactly with a bound that has other places" (cents: Int, whole: Int) {
+  number = Cents.units(cents)
+  for bound in [whole, cents / 100] {
+    expect Range.at_most(bound).includes(Amount.of_decimal(number))
+      == (i128(cents) <= i128(bound) * 100)
+    expect Range.at_most(number).includes(bound.amount()) == (i128(bound) * 100 <= i128(cents))
+  }
+}
+
+test "a range whose ends are the wrong way round allows nothing" (number: Int) {
+  expect Range.between(5, 1).includes(number.amount()) == false
+}
+
 test "NaN meets no bound" {
   expect each(Range.at_least(0), Range.at_most(0)).includes(Amount.of_float(0.0 / 0.0)) == false
 }

@@ -46,6 +46,27 @@ test "an unsorted table has all of its faults listed" {
   ]
 }
 
+type Edge = Int where -1 <= it <= 3
+
+test "a table is said to have just the faults that it has" (rows: List<(Edge, Edge?, Edge)>) {
+  bands = rows.map(((from, to, tick)) => Band { from, to, tick })
+  var expected = List<TableFault>()
+  if bands.is_empty() { expected.push(:no_bands) }
+  for at, band in bands {
+    due_at = if at == 0 { 0 } else { bands[at - 1].to else Int.max_value() }
+    if band.from != due_at {
+      expected.push(
+        if at == 0 { :not_from_zero } else if band.from > due_at { :gap(at) } else { :overlap(at) }
+      )
+    }
+
+    if (band.to else Int.max_value()) <= band.from { expected.push(:not_rising(at)) }
+    if band.tick < 1 { expected.push(:tick_not_positive(at)) }
+  }
+
+  expect faults_of(bands) == expected
+}
+
 const stepped = TickTable {
   bands: [
     Band { from: 0, to: 102, tick: 2 },

@@ -159,3 +159,26 @@ test "an F32 is checked as it's written" (share: F32) {
   expect report(Narrow { share: 0.11 }) == ["share: 0.11 is outside its range (0 to 0.1)"]
   expect report(Narrow { share: each<F32>(1.0 / 0.0, 0.0 / 0.0) }).size == 1
 }
+
+data Large { at_least: F32, at_most: F32 }
+
+Large is Checked {
+  at_least as Range.at_least(16_777_217)
+  at_most as Range.at_most(1_073_741_800)
+}
+
+test "an F32 counts as the decimal that it prints as, even where it has too few digits" {
+  expect report(Large { at_least: 16_777_216.0, at_most: 1_073_741_824.0 })
+    == ["at_least: 16777216 is outside its range (16777217 or more)"]
+}
+
+data Stamps { since: time.UnixSeconds, pause: time.NanoDuration }
+
+Stamps is Checked { since as Range.at_least(10), pause as Range.at_least(10) }
+
+test "a time that's kept as a count is checked as that count" {
+  expect report(Stamps { since: 9, pause: time.NanoDuration { ns: 9 } }) == [
+    "since: 9 is outside its range (10 or more)",
+    "pause.ns: 9 is outside its range (10 or more)",
+  ]
+}
