@@ -54,6 +54,14 @@ test "each side of a collar has to be in range, and can't be negative" {
   ]
 }
 
+test "a negative side is reported along with what else is wrong with it" {
+  expect report(Collar { below: -1, above: 0 }) == [
+    "below: a collar's percentage can't be negative",
+    "below: no range is declared",
+    "above: no range is declared",
+  ]
+}
+
 test "a collar needs a range" {
   expect report(Collar { below: 5, above: 5 })
     == ["below: no range is declared", "above: no range is declared"]
@@ -175,4 +183,29 @@ test "a table of the venue's own design may keep its Bands in any way" {
   bands = Map.of_pairs<Text, Band>([("low", sound.bands[0]), ("high", sound.bands[1])])
   expect report(ByName { bands }) == []
   expect report(ByName { bands, is_table: false }).size == 2
+}
+
+data Tier { band: Band }
+type Tiers = single(Tier) | double(Band, Band)
+
+Tiers is Checked {
+  fn tick_table(self) -> TickTable? {
+    match self {
+      :single(tier) => TickTable { bands: [tier.band] }
+      :double(low, high) => TickTable { bands: [low, high] }
+    }
+  }
+}
+
+type OnlyBand = distinct Band
+
+OnlyBand is Checked {
+  fn tick_table(self) -> TickTable? { TickTable { bands: [@value] } }
+}
+
+test "so may a variant or a distinct type, however deep it keeps them" {
+  band = Band { from: 0, tick: 1 }
+  expect report(Bare { ticks: Tiers.single(Tier { band }) }) == []
+  expect report(Bare { ticks: Tiers.double(sound.bands[0], sound.bands[1]) }) == []
+  expect report(Bare { ticks: OnlyBand(band) }) == []
 }

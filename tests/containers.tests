@@ -53,6 +53,14 @@ test "a limit on a choice of names is a problem, as it is on a Bool" {
   expect report(style) == []
 }
 
+type Cap = uncapped | capped(Int)
+type Span = open | closed(Int, Int)
+
+test "a range on a variant suits it if any of its cases holds a value" {
+  expect paths(each(Cap.uncapped, Cap.capped(5))) == []
+  expect paths(each(Span.open, Span.closed(1, 5))) == []
+}
+
 type Pause = skipped | after(Int)
 
 Pause is Checked { skipped as Range.at_most(3), after as Range.at_most(3) }
