@@ -21,6 +21,7 @@
 - A collar with a negative percentage doesn't pass, whatever its range allows.
 - `prices` doesn't know a collar's declared range. Only `check` tests that.
 - A range of the wrong kind is a problem, such as seconds on a count, a number on a Duration, or any limit on a Text, a Bool, a Char, a Moment, a date, a month, a time of day, a variant whose cases all hold nothing, or one such case.
+- A list of Bands inside a type that gives a `tick_table` still has to be a table by itself, so a fault may be listed for both.
 - A Map's keys aren't checked, and an optional that's absent passes.
 - The bounds of an integer type such as u8 or Size aren't a declared range. Nor is a `where` condition that joins a range to something else with `and`.
 - Integers and Decimals are compared exactly. A float is compared with the F64 nearest to each bound, and NaN meets no bound. An F32 counts as the decimal that it prints as.

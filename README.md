@@ -51,7 +51,7 @@ A record's `is Checked` line gives each field `Range.between(low, high)`, `Range
 
 - **Every number and Duration needs a range,** and is a problem without one. A range in a `where`, such as `Int where 0 <= it <= 9`, counts too, though a value outside it can't be made at all, so it never shows in a report.
 - **A range covers all that's inside its field:** a list's items, a Map's values, both sides of a `Collar`, or the tick sizes of a `TickTable` (which needs no range). A value has to meet every range that covers it.
-- **The walk goes through** records, tuples, variants, optionals, lists, arrays, Sets, Maps, Boxes, and refined and distinct types. It checks integers of up to 64 bits, Decimals, floats and Durations. Texts, Bools, Chars, dates and Moments need no range.
+- **The walk goes through** records, tuples, variants, optionals, lists, arrays, Sets, Maps, Boxes, and refined and distinct types. It checks integers of up to 64 bits, Decimals, floats and Durations. Texts, Bools, Chars, dates, times of day and Moments need no range, and a limit on one is a problem.
 - **Any other field stops the build.** Write `skip field` in the line to leave it out. A record with private fields also says `may read` there.
 
 A bare list, array or slice of `Band`s is checked as a tick table too. Unlike a `TickTable` it needs a range, which covers its prices as well as its ticks.
@@ -78,5 +78,22 @@ For every table, collar and reference price:
 - No valid price inside the unrounded collar is left outside the reported ones.
 - `prices` refuses just the bad input that's listed above. On any other, it fails with `:no_valid_tick` exactly when no valid tick fits.
 
+For every range and value:
+- An integer, a `Percent` or a Duration is inside a range of its own type exactly when it's between the ends.
+- A list, an array, a slice, a Set or a Map passes exactly when each of its items or values does, and a list of `Band`s has to be a well-formed table too.
+- `check` passes a `TickTable` exactly when it's well formed, and each of its ticks is inside every range that covers it.
+
+For every value of the sample records in proofs/, whose rules are written out by hand:
+- `check` passes a venue exactly when each setting is in range and each table is well formed. That record nests lists, a Map, a Set, an optional, a variant, a distinct type, tables and collars.
+- A segment that passes gives prices or `:no_valid_tick`, for any reference from zero to half of the largest Int.
+- Each width of integer is checked, and so are Decimals with 0 and 18 places, tuples, arrays, Boxes, a bare list of `Band`s and a table of a venue's own design.
+- An Int, a Size or a Duration with no range doesn't pass. Nor does a Text, a Bool, a Char, a choice of names, a Moment, a date or a time of day under a range of numbers.
+
+**Where the proofs stop.** Going through a record's fields and a variant's cases is proved for those samples, and not for your own types, though the same code walks them. To prove it for yours, write a claim like those in proofs/venue.stet. The proofs are about the calls that return. They take your `tick_table` at its word, and don't see a field that you skip.
+
 ## What's only tested
-The walk is only tested: that it reaches every field, table and collar, and compares each value rightly with its ranges. So are the paths, the messages, and which faults a bad table is said to have.
+- Floats. The comparison is proved, but not that it uses the float nearest to each bound, or that an F32 is read as it prints. Those two steps panic if a number's own text doesn't parse.
+- Decimals with other numbers of places than 0, 4 and 18.
+- Records that contain themselves, private and skipped fields, and which `where` conditions count as a range.
+- What a report says: its paths, its messages and their order, and which faults a bad table is said to have.
+- That a field which the walk can't read stops the build. test/venue.sh tries that from another project, and runs a million bands.

@@ -209,3 +209,14 @@ test "so may a variant or a distinct type, however deep it keeps them" {
   expect report(Bare { ticks: Tiers.double(sound.bands[0], sound.bands[1]) }) == []
   expect report(Bare { ticks: OnlyBand(band) }) == []
 }
+
+data Split { low: List<Band>, high: List<Band> }
+
+Split is Checked {
+  fn tick_table(self) -> TickTable? { TickTable { bands: @low + @high } }
+}
+
+test "a list of Bands has to be a table by itself, even inside a venue's own table" {
+  expect report(Bare { ticks: Split { low: [sound.bands[0]], high: [sound.bands[1]] } })
+    == ["ticks.high: bands[0] doesn't start at zero"]
+}
