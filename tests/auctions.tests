@@ -130,6 +130,17 @@ test "a variant or a distinct type may stand for a table too" {
   expect report(FlatTick(0)) == ["bands[0] has a tick that isn't positive"]
 }
 
+type CentTick = Decimal(2)
+
+CentTick is Checked {
+  fn tick_table(self) -> TickTable? { TickTable { bands: [Band { from: 0, tick: @units }] } }
+}
+
+test "so may a Decimal" {
+  expect report(Bare { ticks: CentTick(0.05) }) == []
+  expect report(Bare { ticks: CentTick(0) }) == ["ticks: bands[0] has a tick that isn't positive"]
+}
+
 data Bare<T> { ticks: T }
 
 Bare<T: Checked> is Checked { ticks as Range.at_least(0) }
