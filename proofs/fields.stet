@@ -89,3 +89,49 @@ pub proof fn so_does_a_table_of_a_venues_own_design(tiers: TwoTiers) {
   claim check(tiers).is_empty()
     == (0 < tiers.edge <= 1_000 and tiers.low_tick > 0 and tiers.high_tick > 0)
 }
+
+// Each kind of type that a venue can declare may stand for a table. These have one flat tick.
+pub data RecordTick { tick: Int }
+pub type VariantTick = flat(Int)
+pub type DistinctTick = distinct Int
+pub type RefinedTick = Int where it <= 50
+pub type DecimalTick = Decimal(2)
+
+fn flat_table(tick: Int) -> TickTable { TickTable { bands: [Band { from: 0, tick }] } }
+
+RecordTick is Checked {
+  fn tick_table(self) -> TickTable? { flat_table(@tick) }
+}
+
+VariantTick is Checked {
+  fn tick_table(self) -> TickTable? {
+    :flat(tick) = self
+    flat_table(tick)
+  }
+}
+
+DistinctTick is Checked {
+  fn tick_table(self) -> TickTable? { flat_table(Int(self)) }
+}
+
+RefinedTick is Checked {
+  fn tick_table(self) -> TickTable? { flat_table(self) }
+}
+
+DecimalTick is Checked {
+  fn tick_table(self) -> TickTable? { flat_table(@units) }
+}
+
+data Unlimited<T> { value: T }
+
+Unlimited<T: Checked> is Checked { value as Range.unlimited() }
+
+fn passes_unlimited<T: Checked + Copy>(value: T) -> Bool { check(Unlimited { value }).is_empty() }
+
+pub proof fn any_kind_of_type_is_checked_as_its_table(tick: Int, refined: RefinedTick) {
+  claim passes_unlimited(RecordTick { tick }) == (tick > 0)
+  claim passes_unlimited(VariantTick.flat(tick)) == (tick > 0)
+  claim passes_unlimited(DistinctTick(tick)) == (tick > 0)
+  claim passes_unlimited<RefinedTick>(refined) == (refined > 0)
+  claim passes_unlimited(DecimalTick.units(tick)) == (tick > 0)
+}
