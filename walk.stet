@@ -43,6 +43,8 @@ pub trait Checked reads {
   internal const is_band: Bool = false
   internal as_band(self) -> Band? uses nothing { none }
 
+  // Checks all but the type's tick_table, so the walk calls it by way of Place.check.
+  //
   // This has no claim on purpose. Each venue's release would have to prove it again for each of its
   // own types, which takes a minute or fails on a wide record. The claims are on the steps below.
   internal visit(self, place: Place) -> List<Problem> uses nothing
@@ -59,7 +61,13 @@ internal type Place {
   is_in_table: Bool = false,
 }
 
-internal fn problems_in(settings: any Checked) -> List<Problem> { settings.visit(Place {}) }
+internal fn problems_in(settings: any Checked) -> List<Problem> { Place {}.check(settings) }
+
+// A value of any kind may stand for a table, so that's checked here and not by each kind's visit.
+fn Place.check(self, value: any Checked) -> List<Problem> {
+  ticks = value.tick_table() else return value.visit(self)
+  @check_table(ticks) + value.visit(@enter(ticks))
+}
 
 fn Place.field(self, name: Str, range: Range?) -> Place {
   var ranges = @ranges
@@ -120,7 +128,7 @@ fn Place.enter(self, stands_for: TickTable?) -> Place {
 }
 
 fn Place.check_item(self, key: any Shown, item: any Checked) -> List<Problem> {
-  item.visit(@item(key))
+  @item(key).check(item)
 }
 
 fn Place.check_items<T: Checked>(self, items: [T]) -> List<Problem> {
@@ -147,7 +155,7 @@ fn table_of<T: Checked>(items: [T]) -> TickTable? {
 }
 
 fn Place.check_tick(self, at: Int, tick: Int) -> List<Problem> {
-  tick.visit(@field("bands", none).item(at).field("tick", none))
+  @field("bands", none).item(at).field("tick", none).check(tick)
 }
 
 // A negative percentage gives no prices, so it doesn't pass whatever its range allows.
@@ -188,9 +196,9 @@ Band is Checked {
   fn visit(self, place: Place) -> List<Problem> {
     var problems = List<Problem>()
     if not place.is_in_table { problems.push(place.problem(:band_outside_table)) }
-    problems.append(@from.visit(place.field("from", none)))
-    problems.append(@to.visit(place.field("to", none)))
-    problems + @tick.visit(place.field("tick", none))
+    problems.append(place.field("from", none).check(@from))
+    problems.append(place.field("to", none).check(@to))
+    problems + place.field("tick", none).check(@tick)
   }
 }
 
@@ -288,7 +296,7 @@ TimeOfDay is Checked {
 
 Optional<T: Checked> is Checked {
   fn visit(self, place: Place) -> List<Problem> {
-    if self is some(value) { value.visit(place) } else { [] }
+    if self is some(value) { place.check(value) } else { [] }
   }
 }
 
@@ -329,13 +337,11 @@ Map<K: Key + Shown, V: Checked> is Checked {
 
 every record of Checked is Checked {
   fn visit(self, place: Place) -> List<Problem> {
-    ticks = @tick_table()
-    inside = place.enter(ticks)
-    var problems = place.check_table(ticks)
+    var problems = List<Problem>()
     for part<F> in Self {
       name = name_of(part.name, part.index)
-      inner = inside.field(name, part.note).under(Self.facts.rules, part.name)
-      problems.append(self[part].visit(inner))
+      inner = place.field(name, part.note).under(Self.facts.rules, part.name)
+      problems.append(inner.check(self[part]))
     }
 
     problems
@@ -344,11 +350,9 @@ every record of Checked is Checked {
 
 every wrapper of Checked is Checked {
   fn visit(self, place: Place) -> List<Problem> {
-    ticks = @tick_table()
-    inside = place.enter(ticks)
-    var problems = place.check_table(ticks)
+    var problems = List<Problem>()
     for part<F> in Self {
-      problems.append(self[part].visit(inside.under(Self.facts.rules, "")))
+      problems.append(place.under(Self.facts.rules, "").check(self[part]))
     }
 
     problems
@@ -357,9 +361,7 @@ every wrapper of Checked is Checked {
 
 every variant of Checked is Checked {
   fn visit(self, place: Place) -> List<Problem> {
-    ticks = @tick_table()
-    inside = place.enter(ticks)
-    var problems = place.check_table(ticks)
+    var problems = List<Problem>()
     if not holds_values<Self>() { problems.append(place.check_label()) }
     match self {
       for case(values) => {
@@ -368,12 +370,12 @@ every variant of Checked is Checked {
           problems.append(Place { path: place.path }.field(case.name, case.note).check_label())
         }
 
-        in_case = inside.field(case.name, case.note)
+        in_case = place.field(case.name, case.note)
         for part<F> in case {
           if case.size == 1 {
-            problems.append(values[part].visit(in_case))
+            problems.append(in_case.check(values[part]))
           } else {
-            problems.append(values[part].visit(in_case.field(name_of(part.name, part.index), none)))
+            problems.append(in_case.field(name_of(part.name, part.index), none).check(values[part]))
           }
         }
       }
