@@ -26,6 +26,18 @@ test "a Map's values are checked, and its keys name them" {
   expect paths(Map.of_pairs([(99, 1)])) == []
 }
 
+data Tier { level: Int, id: Int = 99, name: Text = "A" }
+
+Tier is Checked { level as Range.between(1, 3) }
+
+test "a Map's key has to meet the ranges that its own type declares, and no others" {
+  expect paths(Map.of_pairs([(Tier { level: 3 }, 5)])) == []
+  expect paths(Map.of_pairs([(Tier { level: 4 }, 6)])) == [
+    `held.keys[Tier { level: 4, id: 99, name: "A" }].level`,
+    `held[Tier { level: 4, id: 99, name: "A" }]`,
+  ]
+}
+
 test "an optional is checked if it's there" {
   expect paths<Int?>(none) == []
   expect paths<Int?>(6) == ["held"]
