@@ -135,3 +135,22 @@ pub proof fn any_kind_of_type_is_checked_as_its_table(tick: Int, refined: Refine
   claim passes_unlimited<RefinedTick>(refined) == (refined > 0)
   claim passes_unlimited(DecimalTick.units(tick)) == (tick > 0)
 }
+
+pub data Tier { level: Int }
+
+Tier is Checked { level as Range.between(1, 3) }
+
+pub proof fn a_declared_range_holds_in_every_collection(
+  list: List<Tier>,
+  slice: [Tier],
+  array: [Tier; 5],
+  set: Set<Tier>,
+  map: Map<Tier, Tier>,
+) {
+  claim passes_with_no_range(list) == every tier in list { 1 <= tier.level <= 3 }
+  claim passes_with_no_range(slice) == every tier in slice { 1 <= tier.level <= 3 }
+  claim passes_with_no_range(array) == every tier in array { 1 <= tier.level <= 3 }
+  claim passes_with_no_range(set) == every tier in set { 1 <= tier.level <= 3 }
+  claim passes_with_no_range(map)
+    == every key, tier in map { 1 <= key.level <= 3 and 1 <= tier.level <= 3 }
+}
