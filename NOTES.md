@@ -22,7 +22,8 @@
 - `prices` doesn't know a collar's declared range. Only `check` tests that.
 - A range of the wrong kind is a problem, such as seconds on a count, a number on a Duration, or any limit on a Text, a Bool, a Char, a Moment, a date, a month, a time of day, a variant whose cases all hold nothing, or one such case.
 - A list of Bands inside a type that gives a `tick_table` still has to be a table by itself, so a fault may be listed for both.
-- A Map's keys aren't checked, and an optional that's absent passes.
+- A Map's key needs no range, and a range on the Map doesn't cover it. It's checked in every other way, under a path such as `limits.keys[KEY].level`, so a key that the walk can't read stops the build.
+- An optional that's absent passes.
 - The bounds of an integer type such as u8 or Size aren't a declared range. Nor is a `where` condition that joins a range to something else with `and`.
 - Integers and Decimals are compared exactly. A float is compared with the F64 nearest to each bound, and NaN meets no bound. An F32 counts as the decimal that it prints as.
 - A time that's kept as a count, such as a `UnixSeconds` or a `NanoDuration`, is a number, and its range is in that count's unit.

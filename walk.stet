@@ -83,6 +83,12 @@ fn Place.item(self, key: any Shown) -> Place {
   Place { path: "{@path}[{key}]", ranges: @ranges, is_in_table: @is_in_table }
 }
 
+// A Map's key names a setting, so it needs no range, and those around the Map don't cover it. It
+// still has to meet the ranges that its own type declares.
+fn Place.keys(self) -> Place {
+  Place { ..@field("keys", none), ranges: [Range.unlimited()] }
+}
+
 // No value can break its type's `where`, so a range there needs no test, but it counts as declared.
 fn Place.under(self, rules: [Rule], part: Str) -> Place {
   is_ranged = rules.any(rule => {
@@ -323,14 +329,21 @@ Set<T: Checked + Key + Shown> is Checked {
   }
 }
 
-// A key names a setting, and isn't one itself.
-Map<K: Key + Shown, V: Checked> is Checked {
+Map<K: Checked + Key + Shown, V: Checked> is Checked {
   fn visit(self, place: Place) -> List<Problem> {
+    claim every key, _ in self { place.keys().check_item(key, key) returns _ }
     claim every key, value in self { place.check_item(key, value) returns _ }
-    claim result.is_empty() == every key, value in self { place.check_item(key, value).is_empty() }
+    claim result.is_empty() == every key, value in self {
+      place.keys().check_item(key, key).is_empty() and place.check_item(key, value).is_empty()
+    }
 
+    keys = place.keys()
     var problems = List<Problem>()
-    for key, value in self { problems.append(place.check_item(key, value)) }
+    for key, value in self {
+      problems.append(keys.check_item(key, key))
+      problems.append(place.check_item(key, value))
+    }
+
     problems
   }
 }

@@ -57,7 +57,7 @@ refused() {
 }
 
 # A field that the walk can't read would otherwise pass unchecked.
-for type in i128 'List<i128>' 'Deque<Int>'; do
+for type in i128 'List<i128>' 'Deque<Int>' 'Map<i128, Int>'; do
   refused 'or else `skip` the field' <<END
 pub data Settings { most: $type }
 Settings is Checked { most as Range.at_most(5) }
