@@ -196,6 +196,20 @@ test "a table of the venue's own design may keep its Bands in any way" {
   expect report(ByName { bands, is_table: false }).size == 2
 }
 
+// This venue's tick_table gives one of its two tables.
+data Sessions { opening: Map<Text, Band>, closing: Map<Text, Band> }
+
+Sessions is Checked {
+  fn tick_table(self) -> TickTable? { TickTable { bands: @opening.values() } }
+}
+
+test "a Band that the venue's table leaves out doesn't pass" {
+  opening = Map.of_pairs<Text, Band>([("all", Band { from: 0, tick: 1 })])
+  closing = Map.of_pairs<Text, Band>([("all", Band { from: 7, to: 3, tick: 0 })])
+  expect report(Bare { ticks: Sessions { opening, closing } })
+    == ["ticks.closing[all]: this band isn't in a tick table"]
+}
+
 data Tier { band: Band }
 type Tiers = single(Tier) | double(Band, Band)
 
