@@ -136,6 +136,27 @@ pub proof fn any_kind_of_type_is_checked_as_its_table(tick: Int, refined: Refine
   claim passes_unlimited(DecimalTick.units(tick)) == (tick > 0)
 }
 
+// This gives whatever table it's told to, which may have nothing to do with the Band that it keeps.
+pub data Arbitrary { gives: TickTable?, band: Band }
+
+Arbitrary is Checked {
+  skip gives
+  band as Range.unlimited()
+
+  fn tick_table(self) -> TickTable? { @gives }
+}
+
+pub proof fn a_band_passes_only_as_part_of_a_sound_table(holder: Arbitrary) {
+  spec band = holder.band
+
+  claim check(holder).is_empty()
+    == (holder.gives is some(ticks) and ticks.is_well_formed() and ticks.bands.has(band))
+
+  claim if check(holder).is_empty() {
+    band.tick > 0 and if band.to is some(end) { band.from < end }
+  }
+}
+
 pub data Tier { level: Int }
 
 Tier is Checked { level as Range.between(1, 3) }
