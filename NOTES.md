@@ -4,7 +4,7 @@
 - **Where do a band's ticks count from?** From zero: a band from 102 with a tick of 5 has the prices 105, 110 and so on, and not 102 or 107. The two readings agree whenever a band starts on a multiple of its tick. A band that doesn't still passes, even if it has no valid price at all.
 - **May the last band have an end?** Yes. No price from there on is valid, so a collar that reaches past it is rounded in to the table's highest price.
 - **Does a number with no declared range pass?** No, since a forgotten range would otherwise approve any value. A venue that means it declares `Range.unlimited()`.
-- **Is a bare `List<Band>` a tick table?** Yes, and so is an array or a slice of Bands, since it would otherwise pass with a gap or a tick of zero. A Band that's kept any other way doesn't pass, unless it's inside a type that gives a `tick_table`.
+- **Is a bare `List<Band>` a tick table?** Yes, and so is an array or a slice of Bands, since it would otherwise pass with a gap or a tick of zero. A Band that's kept any other way doesn't pass, unless a type around it gives a `tick_table` that has that very Band.
 
 ## Rules that must always hold
 1. A sheet never passes with a setting outside its declared range, however deep in the record that setting is.

@@ -58,7 +58,7 @@ internal type Place {
   path: Text = "",
   ranges: List<Range> = [],
   has_where_range: Bool = false,
-  is_in_table: Bool = false,
+  tables: List<Frozen<Set<Band>>> = [],  // The bands of each table that the place is inside.
 }
 
 internal fn problems_in(settings: any Checked) -> List<Problem> { Place {}.check(settings) }
@@ -72,15 +72,11 @@ fn Place.check(self, value: any Checked) -> List<Problem> {
 fn Place.field(self, name: Str, range: Range?) -> Place {
   var ranges = @ranges
   if range is some(declared) { ranges.push(declared) }
-  Place {
-    path: if @path.is_empty() { name } else { "{@path}.{name}" },
-    ranges,
-    is_in_table: @is_in_table,
-  }
+  Place { path: if @path.is_empty() { name } else { "{@path}.{name}" }, ranges, tables: @tables }
 }
 
 fn Place.item(self, key: any Shown) -> Place {
-  Place { path: "{@path}[{key}]", ranges: @ranges, is_in_table: @is_in_table }
+  Place { path: "{@path}[{key}]", ranges: @ranges, tables: @tables }
 }
 
 // A Map's key names a setting, so it needs no range, and those around the Map don't cover it. It
@@ -130,7 +126,9 @@ spec fn is_sound(stands_for: TickTable?) -> Bool {
 
 // The place for the parts of a value that may stand for a table.
 fn Place.enter(self, stands_for: TickTable?) -> Place {
-  Place { ..self, is_in_table: @is_in_table or stands_for is not none }
+  var inside = self
+  if stands_for is some(ticks) { inside.tables.push(Frozen.of(Set.of(ticks.bands))) }
+  inside
 }
 
 fn Place.check_item(self, key: any Shown, item: any Checked) -> List<Problem> {
@@ -201,7 +199,8 @@ Band is Checked {
 
   fn visit(self, place: Place) -> List<Problem> {
     var problems = List<Problem>()
-    if not place.is_in_table { problems.push(place.problem(:band_outside_table)) }
+    is_in_table = place.tables.any(bands => bands.value.has(self))
+    if not is_in_table { problems.push(place.problem(:band_outside_table)) }
     problems.append(place.field("from", none).check(@from))
     problems.append(place.field("to", none).check(@to))
     problems + place.field("tick", none).check(@tick)

@@ -210,6 +210,19 @@ test "a Band that the venue's table leaves out doesn't pass" {
     == ["ticks.closing[all]: this band isn't in a tick table"]
 }
 
+data Outer { first: Band, inner: Sessions }
+
+Outer is Checked {
+  fn tick_table(self) -> TickTable? { TickTable { bands: [@first] + @inner.closing.values() } }
+}
+
+test "a Band may belong to any of the tables around it" {
+  opening = Map.of_pairs<Text, Band>([("all", Band { from: 0, tick: 2 })])
+  closing = Map.of_pairs<Text, Band>([("high", sound.bands[1])])
+  outer = Outer { first: sound.bands[0], inner: Sessions { opening, closing } }
+  expect report(Bare { ticks: outer }) == []
+}
+
 data Tier { band: Band }
 type Tiers = single(Tier) | double(Band, Band)
 
