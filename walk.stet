@@ -138,6 +138,7 @@ fn Place.check_item(self, key: any Shown, item: any Checked) -> List<Problem> {
 fn Place.check_items<T: Checked>(self, items: [T]) -> List<Problem> {
   spec each_in = @enter(table_of(items))
 
+  claim @enter(table_of(items)) returns _
   claim every at, item in items { each_in.check_item(at, item) returns _ }
   claim result.is_empty()
     == (is_sound(table_of(items))

@@ -65,6 +65,22 @@ pub proof fn a_venue_passes_just_when_all_of_it_is_right(venue: Venue) {
         every extensions in list { extensions.is_right() }
       })
       and every level in venue.levels { 1 <= level <= 10 })
+
+  // The search is short if it takes one field at a time.
+  spec passes = check(venue).is_empty()
+  prove if passes {
+    every segment in venue.segments { segment.is_right() }
+  }
+
+  prove if passes {
+    every _, list in venue.by_session {
+      every extensions in list { extensions.is_right() }
+    }
+  }
+
+  prove if passes {
+    every level in venue.levels { 1 <= level <= 10 }
+  }
 }
 
 // Staff never approve a segment and then find that its table or its collar gives no prices at all.
