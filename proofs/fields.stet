@@ -72,6 +72,19 @@ pub proof fn so_does_a_bare_list_of_bands(bare: Bare, band: Band) {
   claim not passes_one_to_five(band)
 }
 
+pub data Bounded { bands: List<Band> }
+
+Bounded is Checked { bands as Range.at_most(100) }
+
+pub proof fn a_range_on_a_bare_list_covers_all_of_each_band(bounded: Bounded, at: Int) {
+  require check(bounded).is_empty(), 0 <= at < bounded.bands.size
+
+  spec band = bounded.bands[at]
+
+  claim band.from <= 100 and band.tick <= 100
+  claim if band.to is some(end) { end <= 100 }
+}
+
 pub data TwoTiers { edge: Int, low_tick: Int, high_tick: Int }
 
 TwoTiers is Checked {
