@@ -188,3 +188,7 @@ pub proof fn a_declared_range_holds_in_every_collection(
   claim passes_with_no_range(map)
     == every key, tier in map { 1 <= key.level <= 3 and 1 <= tier.level <= 3 }
 }
+
+pub proof fn a_range_on_a_map_covers_just_its_values(map: Map<Int, Int>) {
+  claim passes_one_to_five(map) == every _, number in map { 1 <= number <= 5 }
+}
