@@ -50,13 +50,13 @@ Prices are Ints, in the venue's smallest unit. A `Band` runs from `from` up to b
 A record's `is Checked` line gives each field `Range.between(low, high)`, `Range.at_least(low)`, `Range.at_most(high)` or `Range.unlimited()`. Both ends are included. Bounds are Ints, Durations or Decimals, so write a fraction as `Percent(0.5)` or with a Decimal of your own.
 
 - **Every number and Duration needs a range,** and is a problem without one. A range in a `where`, such as `Int where 0 <= it <= 9`, counts too, though a value outside it can't be made at all, so it never shows in a report.
-- **A range covers all that's inside its field:** a list's items, a Map's values, both sides of a `Collar`, or the tick sizes of a `TickTable` (which needs no range). A value has to meet every range that covers it.
+- **A range covers all that's inside its field:** a list's items, a Map's values, both sides of a `Collar`, or the tick sizes of a `TickTable` (which needs no range). A value has to meet every range that covers it. A Map's keys have to meet just the ranges that their own types declare.
 - **The walk goes through** records, tuples, variants, optionals, lists, arrays, Sets, Maps, Boxes, and refined and distinct types. It checks integers of up to 64 bits, Decimals, floats and Durations. Texts, Bools, Chars, dates, times of day and Moments need no range, and a limit on one is a problem.
 - **Any other field stops the build.** Write `skip field` in the line to leave it out. A record with private fields also says `may read` there.
 
 A bare list, array or slice of `Band`s is checked as a tick table too. Unlike a `TickTable` it needs a range, which covers its prices as well as its ticks.
 
-A venue whose tick table has its own design says how to read it as bands. Its fields are still checked as usual.
+A venue whose tick table has its own design says how to read it as bands. Its fields are still checked as usual, and any `Band` that it keeps has to be in that table.
 
 ```stet
 data Row { start: Int, end: Int?, step: Int }
@@ -80,20 +80,27 @@ For every table, collar and reference price:
 
 For every range and value:
 - An integer, a `Percent` or a Duration is inside a range of its own type exactly when it's between the ends.
-- A list, an array, a slice, a Set or a Map passes exactly when each of its items or values does, and a list of `Band`s has to be a well-formed table too.
+- A Set passes exactly when each of its items does, and a Map when each of its keys and values does.
 - `check` passes a `TickTable` exactly when it's well formed, and each of its ticks is inside every range that covers it.
 
 For every value of the sample records in proofs/, whose rules are written out by hand:
 - `check` passes a venue exactly when each setting is in range and each table is well formed. That record nests lists, a Map, a Set, an optional, a variant, a distinct type, tables and collars.
 - A segment that passes gives prices or `:no_valid_tick`, for any reference from zero to half of the largest Int.
-- Each width of integer is checked, and so are Decimals with 0 and 18 places, tuples, arrays, Boxes, a bare list of `Band`s and a table of a venue's own design.
+- A list, a slice, an array of five, a Set or a Map passes exactly when each record in it is in range, a Map's keys included. A range on a Map covers just its values.
+- Each width of integer is checked, and so are Decimals with 0 and 18 places, tuples and Boxes.
+- A bare list of `Band`s passes only as a well-formed table, with its prices and ticks in range.
+- A record, a variant, a distinct or refined type or a Decimal that gives a `tick_table` is checked as that table. A `Band` kept in a record passes only if it's in the table that's given, and that's well formed.
 - An Int, a Size or a Duration with no range doesn't pass. Nor does a Text, a Bool, a Char, a choice of names, a Moment, a date or a time of day under a range of numbers.
 
-**Where the proofs stop.** Going through a record's fields and a variant's cases is proved for those samples, and not for your own types, though the same code walks them. To prove it for yours, write a claim like those in proofs/venue.stet. The proofs are about the calls that return. They take your `tick_table` at its word, and don't see a field that you skip.
+**Where the proofs stop.** Going through a record's fields, a variant's cases and a list's items is proved for those samples, and not for your own types, though the same code walks them. To prove it for yours, write a claim like those in proofs/venue.stet. The proofs are about the calls that return. They take your `tick_table` at its word, and don't see a field that you skip.
 
 ## What's only tested
 - Floats. The comparison is proved, but not that it uses the float nearest to each bound, or that an F32 is read as it prints. Those two steps panic if a number's own text doesn't parse.
 - Decimals with other numbers of places than 0, 4 and 18.
+- A slice or an array of `Band`s, and one table inside another.
 - Records that contain themselves, private and skipped fields, and which `where` conditions count as a range.
 - What a report says: its paths, its messages and their order, and which faults a bad table is said to have.
 - That a field which the walk can't read stops the build. test/venue.sh tries that from another project, and runs a million bands.
+
+## Limits
+Time and memory grow with the square of a record's depth. A thousand levels take milliseconds, but ten thousand take a second, so limit the depth when you read a record that contains itself from a file.

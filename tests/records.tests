@@ -176,6 +176,11 @@ data Stamps { since: time.UnixSeconds, pause: time.NanoDuration }
 
 Stamps is Checked { since as Range.at_least(10), pause as Range.at_least(10) }
 
+test "a UnixSeconds needs no range, since its own where has one" {
+  expect report(time.UnixSeconds(9)) == []
+  expect report(time.NanoDuration { ns: 9 }) == ["ns: no range is declared"]
+}
+
 test "a time that's kept as a count is checked as that count" {
   expect report(Stamps { since: 9, pause: time.NanoDuration { ns: 9 } }) == [
     "since: 9 is outside its range (10 or more)",
