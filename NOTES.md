@@ -1,16 +1,10 @@
 # Notes
 
 ## Open questions about the spec
-- **Where do a band's ticks count from?** From zero: a band from 102 with a tick of 5 has the prices 105, 110 and so on, and not 102 or 107. The two readings agree whenever a band starts on a multiple of its tick. A band that doesn't still passes, even if it has no valid price at all.
-- **May the last band have an end?** Yes. No price from there on is valid, so a collar that reaches past it is rounded in to the table's highest price.
-- **Does a number with no declared range pass?** No, since a forgotten range would otherwise approve any value. A venue that means it declares `Range.unlimited()`.
-- **Is a bare `List<Band>` a tick table?** Yes, and so is an array or a slice of Bands, since it would otherwise pass with a gap or a tick of zero. A Band that's kept any other way doesn't pass, unless a type around it gives a `tick_table` that has that very Band.
 - **Does a setting that's left out meet its range?** Yes: an absent optional passes, and so does a case that holds nothing. So `most_extensions: none` or `:uncapped` passes under `Range.at_most(3)`, even where it means "no limit". The other choice is to refuse those under a range with an upper end.
-- **Is a float that's written as its bound inside the range?** Yes, or 0.1 couldn't meet "0.1 or less". So a float can pass while it's beyond a bound by less than one step of its precision, as the F32 1,073,741,824 does under "1,073,741,800 or less". The other choices are an exact comparison, or no floats at all.
-- **What if a collar's top doesn't fit an Int?** `prices` fails with `:too_large`, even if the table ends lower and so has a highest valid price. The other choice is to report that price.
 
 ## Rules that must always hold
-1. A sheet never passes with a setting outside its declared range, however deep in the record that setting is. For a float, see the question above.
+1. A sheet never passes with a setting outside its declared range, however deep in the record that setting is. For a float, see its rule below.
 2. A tick table passes exactly when its bands start at zero, rise strictly, leave no gaps and have positive ticks.
 3. A reported collar price is always on a valid tick of the band that contains it.
 4. A reported collar price is never outside the unrounded collar, and the lower never exceeds the upper.
@@ -18,15 +12,21 @@
 6. If no valid tick fits inside a collar, I'm told so, and get no prices.
 
 ## Other rules
+- Ticks count from zero: a band from 102 with a tick of 5 has the prices 105, 110 and so on, and not 102 or 107. A band that doesn't start on a multiple of its tick passes, even if it has no valid price at all.
+- The last band may end. No price from there on is valid, so a collar that reaches past it is rounded in to the table's highest price.
+- A bare list, array or slice of Bands is a tick table. A Band that's kept any other way doesn't pass, unless a type around it gives a `tick_table` that has that very Band.
 - Bands that overlap or are out of order don't pass, and nor does a table with no bands. Nothing is sorted first.
 - Zero is a valid price, and none is negative. A collar that reaches 100% or more below its reference has a lower price of zero.
 - A reference price needn't be on a tick, or inside the table, and so may lie outside the reported prices.
 - A collar with a negative percentage doesn't pass, whatever its range allows.
+- A collar whose top doesn't fit an Int fails with `:too_large`, even if the table ends lower and so has a highest valid price.
 - `prices` doesn't know a collar's declared range. Only `check` tests that.
+- A number with no declared range doesn't pass. A venue that means to allow any value declares `Range.unlimited()`.
 - A range of the wrong kind is a problem, such as seconds on a count, a number on a Duration, or any limit on a Text, a Bool, a Char, a Moment, a date, a month, a time of day, a variant whose cases all hold nothing, or one such case.
 - A list of Bands inside a type that gives a `tick_table` still has to be a table by itself, so a fault may be listed for both.
 - A Map's key needs no range, and a range on the Map doesn't cover it. It's checked in every other way, under a path such as `limits.keys[KEY].level`, so a key that the walk can't read stops the build.
 - The bounds of an integer type such as u8 or Size aren't a declared range. Nor is a `where` condition that joins a range to something else with `and`.
 - Integers and Decimals are compared exactly. A float is compared with the F64 nearest to each bound, and NaN meets no bound. An F32 counts as the decimal that it prints as.
+- A float that's written as its bound is inside the range. So a float can pass while it's beyond a bound by less than one step of its precision, as the F32 1,073,741,824 does under "1,073,741,800 or less".
 - A time that's kept as a count, such as a `UnixSeconds` or a `NanoDuration`, is a number, and its range is in that count's unit. A `UnixSeconds` or a `UnixMilliseconds` passes with no range, since its own `where` counts as one.
 - A value is reported once for each range that it breaks. A range whose ends are the wrong way round allows nothing.
