@@ -1,0 +1,99 @@
+// A setting is left out when it's an absent optional, or a case that holds nothing in a variant
+// whose other cases hold values.
+import auctionsheet { Band, Checked, Collar, Percent, Range, TickTable }
+import ./helpers { report }
+
+data Extensions { most_extensions: Int? }
+
+Extensions is Checked { most_extensions as Range.between(0, 3) }
+
+const dropped = Extensions { most_extensions: none }
+
+test "a sheet that drops a limit doesn't pass" {
+  expect report(dropped)
+    == ["most_extensions: it's left out, which its range (0 to 3) doesn't allow"]
+  expect report(Extensions { most_extensions: each(0, 3) }) == []
+}
+
+type Cap = uncapped | capped(Int)
+
+data Limited<T> { limit: T }
+
+Limited<T: Checked> is Checked { limit as Range.at_most(3) }
+
+test "nor does one that picks a case which holds nothing" {
+  expect report(Limited { limit: Cap.uncapped })
+    == ["limit.uncapped: it's left out, which its range (3 or less) doesn't allow"]
+}
+
+data Collared { collar: Collar? }
+
+Collared is Checked { collar as Range.between(Percent(0.5), Percent(20)) }
+
+test "a collar that's left out is one problem, and not one for each side" {
+  expect report(Collared { collar: none })
+    == ["collar: it's left out, which its range (0.5 to 20) doesn't allow"]
+}
+
+data Pauses { lengths: List<Duration?> }
+
+Pauses is Checked { lengths as Range.at_least(30s) }
+
+test "an item that's left out is reported in its turn, and an empty list isn't left out" {
+  expect report(Pauses { lengths: [1m, none, 10s] }) == [
+    "lengths[1]: it's left out, which its range (30s or more) doesn't allow",
+    "lengths[2]: 10s is outside its range (30s or more)",
+  ]
+
+  expect report(Pauses { lengths: [] }) == []
+}
+
+data Outer { inner: Extensions }
+
+Outer is Checked { inner as Range.at_most(9) }
+
+test "it's reported for each range that covers it, the outer one first" {
+  expect report(Outer { inner: dropped }) == [
+    "inner.most_extensions: it's left out, which its range (9 or less) doesn't allow",
+    "inner.most_extensions: it's left out, which its range (0 to 3) doesn't allow",
+  ]
+}
+
+data Bare { bands: List<Band> }
+
+Bare is Checked { bands as Range.between(0, 1_000) }
+
+data Row { start: Int, end: Int?, step: Int }
+data Ladder { rows: List<Row> }
+
+const rows: List<Row> = [
+  Row { start: 0, end: 100, step: 1 },
+  Row { start: 100, end: none, step: 5 },
+]
+
+fn bands_of(from_rows: [Row]) -> List<Band> {
+  from_rows.map(row => Band { from: row.start, to: row.end, tick: row.step })
+}
+
+Ladder is Checked {
+  rows as Range.at_least(0)
+
+  fn tick_table(self) -> TickTable? { TickTable { bands: bands_of(@rows) } }
+}
+
+test "a Band's open end isn't left out, but that of a venue's own row is" {
+  expect report(Bare { bands: bands_of(rows) }) == []
+  expect report(Ladder { rows })
+    == ["rows[1].end: it's left out, which its range (0 or more) doesn't allow"]
+}
+
+type OwnCap = uncapped | capped(Int)
+
+OwnCap is Checked { capped as Range.at_most(3) }
+
+data Uncovered { limit: OwnCap, extensions: Extensions?, count: Count? }
+type Count = Int where 0 <= it <= 9
+
+test "a range on another case, inside an absent record or in a where doesn't cover it" {
+  expect report(Uncovered { limit: :uncapped, extensions: none, count: none }) == []
+}
