@@ -1,6 +1,6 @@
 // Laws that take several calls to state, proved for the code that a venue runs.
 
-part proofs/fields, proofs/venue
+part proofs/fields, proofs/left_out, proofs/venue
 
 import time { Date, TimeOfDay, YearMonth }
 import ./auctionsheet { Band, Checked, Collar, TickTable, check }

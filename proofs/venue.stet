@@ -40,7 +40,7 @@ spec fn Segment.is_right(self) -> Bool {
     and 0 <= @collar.above <= 20.5
     and (if @extensions is some(extensions) { extensions.is_right() })
     and match @limit {
-      :off => true
+      :off => false
       :fixed(lots) => 1 <= lots <= 50
       :sliding(first, rest) => 1 <= first <= 100 and 1 <= rest <= 100
     }

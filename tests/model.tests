@@ -20,7 +20,7 @@ data Sheet { node: Node }
 
 fn model(node: Node, path: Str, limits: List<(Int, Int)>) -> List<Text> {
   match node {
-    :empty => []
+    :empty => model_left_out("{path}.empty", limits)
     :count(count) => model_number(F64(count), "{path}.count", limits)
     :share(share) => model_number(share, "{path}.share", limits)
     :flag(_) => limits.map(((low, high)) => {
@@ -29,8 +29,10 @@ fn model(node: Node, path: Str, limits: List<(Int, Int)>) -> List<Text> {
     :low(inner) => model(inner, "{path}.low", limits + [(-9, 2)])
     :high(inner) => model(inner, "{path}.high", limits + [(-1, 9)])
     :pair(first, second) => {
-      model(first, "{path}.pair.first", limits)
-        + model(second else :empty, "{path}.pair.second", limits)
+      model(first, "{path}.pair.first", limits) + match second {
+        some(inner) => model(inner, "{path}.pair.second", limits)
+        none => model_left_out("{path}.pair.second", limits)
+      }
     }
     :list(nodes) => {
       List
@@ -49,6 +51,12 @@ fn model_number(number: F64, path: Str, limits: List<(Int, Int)>) -> List<Text> 
   if limits.is_empty() { return ["{path}: no range is declared"] }
   broken = limits.filter(((low, high)) => not (F64(low) <= number <= F64(high)))
   broken.map(((low, high)) => "{path}: {number} is outside its range ({low} to {high})")
+}
+
+fn model_left_out(path: Str, limits: List<(Int, Int)>) -> List<Text> {
+  limits.map(
+    ((low, high)) => "{path}: it's left out, which its range ({low} to {high}) doesn't allow"
+  )
 }
 
 test "a report has just the lines that a plain walk gives, in the same order" (inner: Node) {
