@@ -1,7 +1,7 @@
 # Notes
 
 ## Open questions about the spec
-- **Does a setting that's left out meet its range?** Yes: an absent optional passes, and so does a case that holds nothing. So `most_extensions: none` or `:uncapped` passes under `Range.at_most(3)`, even where it means "no limit". The other choice is to refuse those under a range with an upper end.
+None.
 
 ## Rules that must always hold
 1. A sheet never passes with a setting outside its declared range, however deep in the record that setting is. For a float, see its rule below.
@@ -10,6 +10,7 @@
 4. A reported collar price is never outside the unrounded collar, and the lower never exceeds the upper.
 5. Rounding never shuts out a valid price that the unrounded collar allows.
 6. If no valid tick fits inside a collar, I'm told so, and get no prices.
+7. A sheet never passes with a setting left out, unless every range that covers that setting allows it.
 
 ## Other rules
 - Ticks count from zero: a band from 102 with a tick of 5 has the prices 105, 110 and so on, and not 102 or 107. A band that doesn't start on a multiple of its tick passes, even if it has no valid price at all.
@@ -29,4 +30,5 @@
 - Integers and Decimals are compared exactly. A float is compared with the F64 nearest to each bound, and NaN meets no bound. An F32 counts as the decimal that it prints as.
 - A float that's written as its bound is inside the range. So a float can pass while it's beyond a bound by less than one step of its precision, as the F32 1,073,741,824 does under "1,073,741,800 or less".
 - A time that's kept as a count, such as a `UnixSeconds` or a `NanoDuration`, is a number, and its range is in that count's unit. A `UnixSeconds` or a `UnixMilliseconds` passes with no range, since its own `where` counts as one.
-- A value is reported once for each range that it breaks. A range whose ends are the wrong way round allows nothing.
+- A setting that's left out is reported as `:left_out`, whatever its type, so an absent `Text?` under a limit is left out, and not of the wrong kind. A case's path ends with the case's name.
+- A value, or a setting that's left out, is reported once for each range that it breaks, the outermost first. A range whose ends are the wrong way round allows nothing.

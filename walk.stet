@@ -11,6 +11,7 @@ pub data Problem { path: Text, fault: Fault }
 
 pub type Fault =
   | out_of_range(value: Text, range: Range)
+  | left_out(Range)
   | no_range
   | unsuitable_range(Range)
   | bad_table(TableFault)
@@ -21,6 +22,7 @@ Problem is Shown {
   fn text(self) -> Text {
     reason = match @fault {
       :out_of_range(value, range) => "{value} is outside its range ({range})"
+      :left_out(range) => "it's left out, which its range ({range}) doesn't allow"
       :no_range => "no range is declared"
       :unsuitable_range(range) => "its range ({range}) is for another kind of value"
       :bad_table(fault) => "{fault}"
@@ -177,6 +179,12 @@ fn Place.check_label(self) -> List<Problem> {
   limits.map(range => @problem(:unsuitable_range(range)))
 }
 
+// A setting that's left out may mean "off" or "no limit", and the package can't tell which.
+fn Place.check_left_out(self) -> List<Problem> {
+  broken = @ranges.filter(range => range != Range.unlimited())
+  broken.map(range => @problem(:left_out(range)))
+}
+
 // A table needs no range. If it has one, that limits the sizes of its ticks.
 TickTable is Checked {
   fn visit(self, place: Place) -> List<Problem> {
@@ -203,7 +211,9 @@ Band is Checked {
     is_in_table = place.tables.any(bands => bands.value.has(self))
     if not is_in_table { problems.push(place.problem(:band_outside_table)) }
     problems.append(place.field("from", none).check(@from))
-    problems.append(place.field("to", none).check(@to))
+
+    // An open end is part of a table's form, and not a setting that's left out.
+    if @to is some(end) { problems.append(place.field("to", none).check(end)) }
     problems + place.field("tick", none).check(@tick)
   }
 }
@@ -302,7 +312,7 @@ TimeOfDay is Checked {
 
 Optional<T: Checked> is Checked {
   fn visit(self, place: Place) -> List<Problem> {
-    if self is some(value) { place.check(value) } else { [] }
+    if self is some(value) { place.check(value) } else { place.check_left_out() }
   }
 }
 
@@ -378,8 +388,13 @@ every variant of Checked is Checked {
     if not holds_values<Self>() { problems.append(place.check_label()) }
     match self {
       for case(values) => {
-        // A range from outside is for the other cases, but this one's own would limit nothing.
         if case.size == 0 {
+          // This case leaves out the value that a range from outside is for.
+          if holds_values<Self>() {
+            problems.append(place.field(case.name, none).check_left_out())
+          }
+
+          // Its own range would limit nothing.
           problems.append(Place { path: place.path }.field(case.name, case.note).check_label())
         }
 

@@ -38,8 +38,9 @@ test "a Map's key has to meet the ranges that its own type declares, and no othe
   ]
 }
 
-test "an optional is checked if it's there" {
-  expect paths<Int?>(none) == []
+test "an optional has to be there, and in range" {
+  expect paths<Int?>(none) == ["held"]
+  expect paths<Int?>(5) == []
   expect paths<Int?>(6) == ["held"]
 }
 
@@ -51,7 +52,7 @@ type Limit = off | fixed(Int) | sliding(Int, Int) | stepped(first: Int, rest: In
 Limit is Checked { fixed as Range.at_most(3) }
 
 test "only the case that a variant holds is checked" {
-  expect paths(Limit.off) == []
+  expect paths(Limit.off) == ["held.off"]
   expect paths(Limit.sliding(5, 6)) == ["held.sliding.1"]
   expect paths(Limit.stepped(0, 1)) == ["held.stepped.first"]
 }
@@ -69,8 +70,12 @@ type Cap = uncapped | capped(Int)
 type Span = open | closed(Int, Int)
 
 test "a range on a variant suits it if any of its cases holds a value" {
-  expect paths(each(Cap.uncapped, Cap.capped(5))) == []
-  expect paths(each(Span.open, Span.closed(1, 5))) == []
+  expect paths(Cap.capped(5)) == []
+  expect paths(Span.closed(1, 5)) == []
+  expect report(Holder { held: Cap.uncapped })
+    == ["held.uncapped: it's left out, which its range (1 to 5) doesn't allow"]
+  expect report(Holder { held: Span.open })
+    == ["held.open: it's left out, which its range (1 to 5) doesn't allow"]
 }
 
 type Pause = skipped | after(Int)
@@ -80,6 +85,13 @@ Pause is Checked { skipped as Range.at_most(3), after as Range.at_most(3) }
 test "so is a limit that's declared on a case that holds nothing" {
   expect report(Pause.skipped) == ["skipped: its range (3 or less) is for another kind of value"]
   expect report(Pause.after(3)) == []
+}
+
+test "a case that holds nothing is left out under an outer range, whatever its own" {
+  expect report(Holder { held: Pause.skipped }) == [
+    "held.skipped: it's left out, which its range (1 to 5) doesn't allow",
+    "held.skipped: its range (3 or less) is for another kind of value",
+  ]
 }
 
 test "a value has to meet every range that covers it" {
@@ -125,7 +137,7 @@ data Segment { most: i8?, by_day: Map<u8, List<i8>>, inner: List<Segment> }
 Segment is Checked { most as Range.between(0, 5), by_day as Range.between(-2, 2) }
 
 fn count_wrong(segment: Segment) -> Int {
-  var count = if segment.most is some(most) and not (0 <= most <= 5) { 1 } else { 0 }
+  var count = if segment.most is some(most) and 0 <= most <= 5 { 0 } else { 1 }
   for _, numbers in segment.by_day { count += numbers.count(number => number < -2 or number > 2) }
   count + segment.inner.sum(inner => count_wrong(inner))
 }

@@ -1,6 +1,7 @@
 // A setting is left out when it's an absent optional, or a case that holds nothing in a variant
 // whose other cases hold values.
-import auctionsheet { Band, Checked, Collar, Percent, Range, TickTable }
+import auctionsheet { Band, Checked, Collar, Percent, Problem, Range, TickTable }
+import type_parts { Optional }
 import ./helpers { report }
 
 data Extensions { most_extensions: Int? }
@@ -15,6 +16,11 @@ test "a sheet that drops a limit doesn't pass" {
   expect report(Extensions { most_extensions: each(0, 3) }) == []
 }
 
+test "the fault carries the range" {
+  expect auctionsheet.check(dropped)
+    == [Problem { path: "most_extensions", fault: :left_out(Range.between(0, 3)) }]
+}
+
 type Cap = uncapped | capped(Int)
 
 data Limited<T> { limit: T }
@@ -24,6 +30,36 @@ Limited<T: Checked> is Checked { limit as Range.at_most(3) }
 test "nor does one that picks a case which holds nothing" {
   expect report(Limited { limit: Cap.uncapped })
     == ["limit.uncapped: it's left out, which its range (3 or less) doesn't allow"]
+}
+
+type Style = call | continuous
+type Maybe = distinct Int?
+
+test "it makes no difference what's left out, or what it's wrapped in" {
+  left_out: List<Text> = ["limit: it's left out, which its range (3 or less) doesn't allow"]
+  expect report(Limited<Text?> { limit: none }) == left_out
+  expect report(Limited<Style?> { limit: none }) == left_out
+  expect report(Limited<Cap?> { limit: none }) == left_out
+  expect report(Limited<TickTable?> { limit: none }) == left_out
+  expect report(Limited<Band?> { limit: none }) == left_out
+  expect report(Limited<List<Int>?> { limit: none }) == left_out
+  expect report(Limited<Count?> { limit: none }) == left_out
+  expect report(Limited { limit: Maybe(none) }) == left_out
+  expect report(Limited { limit: Box.of<Int?>(none) }) == left_out
+  expect report(Limited { limit: Frozen.of<Int?>(none) }) == left_out
+  expect report(Limited<Optional<Int?>> { limit: some(none) }) == left_out
+}
+
+test "an empty Set or Map isn't left out" {
+  expect report(Limited { limit: Set<Cap>() }) == []
+  expect report(Limited { limit: Map<Text, Int?>() }) == []
+}
+
+test "a Map's key may be left out, unless its own type declares a range" {
+  expect report(Limited { limit: Map.of_pairs([(Cap.uncapped, 3)]) }) == []
+  expect report(Limited { limit: Map.of_pairs([(dropped, 3)]) }) == [
+    "limit.keys[{dropped}].most_extensions: it's left out, which its range (0 to 3) doesn't allow",
+  ]
 }
 
 data Collared { collar: Collar? }
