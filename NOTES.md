@@ -11,6 +11,7 @@ None.
 5. Rounding never shuts out a valid price that the unrounded collar allows.
 6. If no valid tick fits inside a collar, I'm told so, and get no prices.
 7. A sheet never passes with a setting left out, unless every range that covers that setting allows it.
+8. `or_left_out` never lets through a value that's outside its range, and the rule on what's left out adds no problem to a sheet with nothing left out.
 
 ## Other rules
 - Ticks count from zero: a band from 102 with a tick of 5 has the prices 105, 110 and so on, and not 102 or 107. A band that doesn't start on a multiple of its tick passes, even if it has no valid price at all.
@@ -23,7 +24,7 @@ None.
 - A collar whose top doesn't fit an Int fails with `:too_large`, even if the table ends lower and so has a highest valid price.
 - `prices` doesn't know a collar's declared range. Only `check` tests that.
 - A number with no declared range doesn't pass. A venue that means to allow any value declares `Range.unlimited()`.
-- A range of the wrong kind is a problem, such as seconds on a count, a number on a Duration, or any limit on a Text, a Bool, a Char, a Moment, a date, a month, a time of day, a variant whose cases all hold nothing, or one such case.
+- A range of the wrong kind is a problem, such as seconds on a count, a number on a Duration, or any limit on a Text, a Bool, a Char, a Moment, a date, a month, a time of day, a variant whose cases all hold nothing, or one such case. `or_left_out` doesn't make it suit them.
 - A list of Bands inside a type that gives a `tick_table` still has to be a table by itself, so a fault may be listed for both.
 - A Map's key needs no range, and a range on the Map doesn't cover it. It's checked in every other way, under a path such as `limits.keys[KEY].level`, so a key that the walk can't read stops the build.
 - The bounds of an integer type such as u8 or Size aren't a declared range. Nor is a `where` condition that joins a range to something else with `and`.
@@ -31,4 +32,4 @@ None.
 - A float that's written as its bound is inside the range. So a float can pass while it's beyond a bound by less than one step of its precision, as the F32 1,073,741,824 does under "1,073,741,800 or less".
 - A time that's kept as a count, such as a `UnixSeconds` or a `NanoDuration`, is a number, and its range is in that count's unit. A `UnixSeconds` or a `UnixMilliseconds` passes with no range, since its own `where` counts as one.
 - A setting that's left out is reported as `:left_out`, whatever its type, so an absent `Text?` under a limit is left out, and not of the wrong kind. A case's path ends with the case's name.
-- A value, or a setting that's left out, is reported once for each range that it breaks, the outermost first. A range whose ends are the wrong way round allows nothing.
+- A value, or a setting that's left out, is reported once for each range that it breaks, the outermost first. A range whose ends are the wrong way round allows no value.

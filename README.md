@@ -54,16 +54,23 @@ A record's `is Checked` line gives each field `Range.between(low, high)`, `Range
 - **The walk goes through** records, tuples, variants, optionals, lists, arrays, Sets, Maps, Boxes, and refined and distinct types. It checks integers of up to 64 bits, Decimals, floats and Durations. Texts, Bools, Chars, dates, times of day and Moments need no range, and a limit on one is a problem.
 - **Any other field stops the build.** Write `skip field` in the line to leave it out. A record with private fields also says `may read` there.
 
+### Settings that are left out
+A setting is *left out* when it's an absent optional, or a case that holds nothing in a variant whose other cases hold values, such as `:uncapped` in `uncapped | capped(Int)`. That may mean "no limit", so it breaks each range that covers it, with the fault `:left_out`: "most_extensions: it's left out, which its range (0 to 3) doesn't allow". An empty list, Set or Map isn't left out, and nor is the open end of a `Band`.
+
+- **Allow it range by range,** as in `Range.between(0, 3).or_left_out()`. That still limits a value that's there, and excuses nothing from any other range. `Range.unlimited()` allows it already.
+- **A setting that's left out passes if no range covers it.** A range that's declared inside an absent record, on another case of the variant, or in a `where` doesn't cover it. So to refuse `none` or `:uncapped`, put the range on the field that holds the optional or the variant, or on a field around that.
+
+### Tick tables of other kinds
 A bare list, array or slice of `Band`s is checked as a tick table too. Unlike a `TickTable` it needs a range, which covers its prices as well as its ticks.
 
-A venue whose tick table has its own design says how to read it as bands. Its fields are still checked as usual, and any `Band` that it keeps has to be in that table.
+A venue whose tick table has its own design says how to read it as bands. Its fields are still checked as usual, and any `Band` that it keeps has to be in that table. An optional end in a row of its own is like any other optional, so the range has to allow leaving it out.
 
 ```stet
 data Row { start: Int, end: Int?, step: Int }
 data Ladder { rows: List<Row> }
 
 Ladder is Checked {
-  rows as Range.at_least(0)
+  rows as Range.at_least(0).or_left_out()  // The last row may have no end.
 
   fn tick_table(self) -> TickTable? {
     TickTable { bands: @rows.map(row => Band { from: row.start, to: row.end, tick: row.step }) }

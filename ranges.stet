@@ -80,8 +80,11 @@ every Decimal is Bound {
 }
 
 // The values that a setting may have. Both ends are included.
-pub type Range { low: Amount?, high: Amount? }
+pub type Range { low: Amount?, high: Amount?, internal readonly allows_left_out: Bool = false }
   claim @low?.value is not some(:float(_)) and @high?.value is not some(:float(_))
+
+  // There's only one range with no ends, so `==` tells whether a range is a limit.
+  claim if @low is none and @high is none { @allows_left_out }
 
 Range is Equal
 
@@ -93,17 +96,22 @@ pub fn Range.at_least(low: any Bound) -> Range { Range { low: low.amount(), high
 
 pub fn Range.at_most(high: any Bound) -> Range { Range { low: none, high: high.amount() } }
 
-// Declares that any value will do, as for an id.
-pub fn Range.unlimited() -> Range { Range { low: none, high: none } }
+// Declares that any value will do, or none, as for an id.
+pub fn Range.unlimited() -> Range { Range { low: none, high: none, allows_left_out: true } }
+
+// Lets a setting be left out, as far as this range goes. One that's there is limited as before.
+pub fn Range.or_left_out(self) -> Range { Range { ..self, allows_left_out: true } }
 
 Range is Shown {
   fn text(self) -> Text {
-    match (@low, @high) {
+    ends = match (@low, @high) {
       (some(low), some(high)) => "{low} to {high}"
       (some(low), none) => "{low} or more"
       (none, some(high)) => "{high} or less"
-      (none, none) => "unlimited"
+      (none, none) => return "unlimited"
     }
+
+    if @allows_left_out { "{ends}, or left out" } else { ends }
   }
 }
 

@@ -82,3 +82,14 @@ test "a range prints as it was declared" {
   expect "{Range.at_most(-3)}" == "-3 or less"
   expect "{Range.unlimited()}" == "unlimited"
 }
+
+test "a range says if it lets a setting be left out" {
+  expect "{Range.between(0, 3).or_left_out()}" == "0 to 3, or left out"
+  expect "{Range.at_least(30s).or_left_out()}" == "30s or more, or left out"
+  expect "{Range.at_most(3).or_left_out().or_left_out()}" == "3 or less, or left out"
+}
+
+test "or_left_out changes nothing about an unlimited range" {
+  expect Range.unlimited().or_left_out() == Range.unlimited()
+  expect "{Range.unlimited().or_left_out()}" == "unlimited"
+}

@@ -181,7 +181,9 @@ fn Place.check_label(self) -> List<Problem> {
 
 // A setting that's left out may mean "off" or "no limit", and the package can't tell which.
 fn Place.check_left_out(self) -> List<Problem> {
-  broken = @ranges.filter(range => range != Range.unlimited())
+  claim result.is_empty() == every range in @ranges { range.allows_left_out }
+
+  broken = @ranges.filter(range => not range.allows_left_out)
   broken.map(range => @problem(:left_out(range)))
 }
 

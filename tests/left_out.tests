@@ -133,3 +133,64 @@ type Count = Int where 0 <= it <= 9
 test "a range on another case, inside an absent record or in a where doesn't cover it" {
   expect report(Uncovered { limit: :uncapped, extensions: none, count: none }) == []
 }
+
+data Waivable<T> { most_extensions: T }
+
+Waivable<T: Checked> is Checked { most_extensions as Range.between(0, 3).or_left_out() }
+
+test "a range may allow it, and still limits a value that's there" {
+  expect report(Waivable<Int?> { most_extensions: each<Int?>(none, 0, 3) }) == []
+  expect report(Waivable<Int?> { most_extensions: 4 })
+    == ["most_extensions: 4 is outside its range (0 to 3, or left out)"]
+
+  expect report(Waivable { most_extensions: Cap.uncapped }) == []
+  expect report(Waivable { most_extensions: Cap.capped(4) })
+    == ["most_extensions.capped: 4 is outside its range (0 to 3, or left out)"]
+}
+
+data Lenient { inner: Extensions }
+
+Lenient is Checked { inner as Range.at_most(9).or_left_out() }
+
+test "that excuses nothing from another range, whether it's inside or outside" {
+  expect report(Lenient { inner: dropped })
+    == ["inner.most_extensions: it's left out, which its range (0 to 3) doesn't allow"]
+  expect report(Limited { limit: Waivable<Int?> { most_extensions: none } })
+    == ["limit.most_extensions: it's left out, which its range (3 or less) doesn't allow"]
+}
+
+type Pause = skipped | after(Int)
+
+Pause is Checked { skipped as Range.at_most(3).or_left_out() }
+
+test "a limit that allows it is still of the wrong kind for a name" {
+  expect report(Waivable { most_extensions: Style.call })
+    == ["most_extensions: its range (0 to 3, or left out) is for another kind of value"]
+  expect report(Pause.skipped)
+    == ["skipped: its range (3 or less, or left out) is for another kind of value"]
+}
+
+data Sparse { id: Int?, note: Text?, extensions: Extensions? }
+
+Sparse is Checked { id as Range.unlimited() }
+
+data Noted { note: Text? }
+
+Noted is Checked { note as Range.unlimited().or_left_out() }
+
+test "an unlimited range allows it already" {
+  expect report(Sparse { id: none, note: none, extensions: none }) == []
+  expect report(Noted { note: each<Text?>(none, "North") }) == []
+}
+
+data OpenLadder { rows: List<Row> }
+
+OpenLadder is Checked {
+  rows as Range.at_least(0).or_left_out()
+
+  fn tick_table(self) -> TickTable? { TickTable { bands: bands_of(@rows) } }
+}
+
+test "a venue's own row may have an open end if its range allows that" {
+  expect report(OpenLadder { rows }) == []
+}

@@ -10,24 +10,35 @@ type Node =
   | flag(Bool)
   | low(Node)
   | high(Node)
+  | waivable(Node)
   | pair(first: Node, second: Node?)
   | list(List<Node>)
   | keyed(Map<u8, Node>)
 
-Node is Checked { low as Range.between(-9, 2), high as Range.between(-1, 9) }
+Node is Checked {
+  low as Range.between(-9, 2)
+  high as Range.between(-1, 9)
+  waivable as Range.between(0, 5).or_left_out()
+}
 
 data Sheet { node: Node }
+data Limit { low: Int, high: Int, words: Text, needs_value: Bool = true }
 
-fn model(node: Node, path: Str, limits: List<(Int, Int)>) -> List<Text> {
+const low_limit = Limit { low: -9, high: 2, words: "-9 to 2" }
+const high_limit = Limit { low: -1, high: 9, words: "-1 to 9" }
+const waivable_limit = Limit { low: 0, high: 5, words: "0 to 5, or left out", needs_value: false }
+
+fn model(node: Node, path: Str, limits: List<Limit>) -> List<Text> {
   match node {
     :empty => model_left_out("{path}.empty", limits)
     :count(count) => model_number(F64(count), "{path}.count", limits)
     :share(share) => model_number(share, "{path}.share", limits)
-    :flag(_) => limits.map(((low, high)) => {
-      "{path}.flag: its range ({low} to {high}) is for another kind of value"
+    :flag(_) => limits.map(limit => {
+      "{path}.flag: its range ({limit.words}) is for another kind of value"
     })
-    :low(inner) => model(inner, "{path}.low", limits + [(-9, 2)])
-    :high(inner) => model(inner, "{path}.high", limits + [(-1, 9)])
+    :low(inner) => model(inner, "{path}.low", limits + [low_limit])
+    :high(inner) => model(inner, "{path}.high", limits + [high_limit])
+    :waivable(inner) => model(inner, "{path}.waivable", limits + [waivable_limit])
     :pair(first, second) => {
       model(first, "{path}.pair.first", limits) + match second {
         some(inner) => model(inner, "{path}.pair.second", limits)
@@ -47,20 +58,20 @@ fn model(node: Node, path: Str, limits: List<(Int, Int)>) -> List<Text> {
   }
 }
 
-fn model_number(number: F64, path: Str, limits: List<(Int, Int)>) -> List<Text> {
+fn model_number(number: F64, path: Str, limits: List<Limit>) -> List<Text> {
   if limits.is_empty() { return ["{path}: no range is declared"] }
-  broken = limits.filter(((low, high)) => not (F64(low) <= number <= F64(high)))
-  broken.map(((low, high)) => "{path}: {number} is outside its range ({low} to {high})")
+  broken = limits.filter(limit => not (F64(limit.low) <= number <= F64(limit.high)))
+  broken.map(limit => "{path}: {number} is outside its range ({limit.words})")
 }
 
-fn model_left_out(path: Str, limits: List<(Int, Int)>) -> List<Text> {
-  limits.map(
-    ((low, high)) => "{path}: it's left out, which its range ({low} to {high}) doesn't allow"
-  )
+fn model_left_out(path: Str, limits: List<Limit>) -> List<Text> {
+  broken = limits.filter(limit => limit.needs_value)
+  broken.map(limit => "{path}: it's left out, which its range ({limit.words}) doesn't allow")
 }
 
 test "a report has just the lines that a plain walk gives, in the same order" (inner: Node) {
-  node = each(inner, Node.low(inner), Node.high(:list([:low(inner), inner])))
+  nested = Node.list([:low(inner), inner])
+  node = each(inner, Node.low(inner), Node.high(nested), Node.waivable(nested))
   expect report(Sheet { node }) == model(node, "node", [])
 }
 
