@@ -87,13 +87,17 @@ For every table, collar and reference price:
 
 For every range and value:
 - An integer, a `Percent` or a Duration is inside a range of its own type exactly when it's between the ends.
+- A range with `or_left_out` gives the same verdict on a value as it does without.
+- A range of Ints lets a setting be left out only if it says `or_left_out`, and `Range.unlimited()` always does.
 - A Set passes exactly when each of its items does, and a Map when each of its keys and values does.
 - `check` passes a `TickTable` exactly when it's well formed, and each of its ticks is inside every range that covers it.
 
 For every value of the sample records in proofs/, whose rules are written out by hand:
-- `check` passes a venue exactly when each setting is in range and each table is well formed. That record nests lists, a Map, a Set, an optional, a variant, a distinct type, tables and collars.
+- `check` passes a venue exactly when each setting is in range, none is left out under a range, and each table is well formed. That record nests lists, a Map, a Set, an optional, a variant, a distinct type, tables and collars.
 - A segment that passes gives prices or `:no_valid_tick`, for any reference from zero to half of the largest Int.
 - A list, a slice, an array of five, a Set or a Map passes exactly when each record in it is in range, a Map's keys included. A range on a Map covers just its values.
+- An absent optional or a case that holds nothing doesn't pass under a lower end, an upper end or both. Under both, that goes for each item of a list, a slice, an array of five or a Set, and each value of a Map. A list of sessions passes only if each has its collar and both of its extension limits.
+- It passes under `or_left_out`, unless a range inside or outside that one refuses it. It also passes under `Range.unlimited()`, and where the only range is inside the absent record, on another case or in a `where`. A `Band`'s open end passes too.
 - Each width of integer is checked, and so are Decimals with 0 and 18 places, tuples and Boxes.
 - A bare list of `Band`s passes only as a well-formed table, with its prices and ticks in range.
 - A record, a variant, a distinct or refined type or a Decimal that gives a `tick_table` is checked as that table. A `Band` kept in a record passes only if it's in the table that's given, and that's well formed.
@@ -105,6 +109,7 @@ For every value of the sample records in proofs/, whose rules are written out by
 - Floats. The comparison is proved, but not that it uses the float nearest to each bound, or that an F32 is read as it prints. Those two steps panic if a number's own text doesn't parse.
 - Decimals with other numbers of places than 0, 4 and 18.
 - A slice or an array of `Band`s, and one table inside another.
+- A setting that's left out more deeply than in the samples, inside a Box or a distinct type, or in a Map's key.
 - Records that contain themselves, private and skipped fields, and which `where` conditions count as a range.
 - What a report says: its paths, its messages and their order, and which faults a bad table is said to have.
 - That a field which the walk can't read stops the build. test/venue.sh tries that from another project, and runs a million bands.

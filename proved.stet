@@ -33,3 +33,14 @@ pub proof fn durations_are_compared_exactly(low: Duration, high: Duration, lengt
   claim Range.at_least(low).includes(amount) == some(low <= length)
   claim Range.at_most(high).includes(amount) == some(length <= high)
 }
+
+pub proof fn or_left_out_limits_values_as_before(range: Range, amount: Amount) {
+  claim range.or_left_out().includes(amount) == range.includes(amount)
+}
+
+pub proof fn only_a_venue_can_let_a_limit_be_left_out(low: Int, high: Int, range: Range) {
+  claim not Range.between(low, high).allows_left_out
+  claim not Range.at_least(low).allows_left_out and not Range.at_most(high).allows_left_out
+  claim range.or_left_out().allows_left_out and Range.unlimited().allows_left_out
+  claim Range.unlimited().or_left_out() == Range.unlimited()
+}

@@ -44,20 +44,23 @@ pub proof fn nothing_is_left_out_of_a_collection(
   claim passes_one_to_five(map) == every _, most in map { is_one_to_five(most) }
 }
 
-pub type Extending = freely | up_to(times: Int?, each_time: Box<Cap?>)
-pub data Session { collar: Collar?, extending: Extending? }
+pub type Extending = freely | up_to(times: Int?, each_time: Cap)
+pub data Session { collar: Collar?, extending: Extending }
+
+spec fn Session.is_limited(self) -> Bool {
+  @collar is some(collar)
+    and collar.below <= 5
+    and collar.above <= 5
+    and @extending is :up_to(some(times), :capped(length))
+    and times <= 5
+    and length <= 5
+}
 
 // This is the harm: staff approve a sheet, and an auction then runs with no collar or no limit.
-pub proof fn an_approved_sheet_has_all_of_its_limits(sessions: List<Session>, at: Int) {
-  require passes_five_or_less(sessions), 0 <= at < sessions.size
-
-  spec session = sessions[at]
-
-  claim session.collar is some(collar) and collar.below <= 5 and collar.above <= 5
-  claim session.extending is some(:up_to(some(times), each_time))
-    and times <= 5
-    and each_time.value is some(:capped(length))
-    and length <= 5
+pub proof fn an_approved_sheet_has_all_of_its_limits(sessions: List<Session>) {
+  claim if passes_five_or_less(sessions) {
+    every session in sessions { session.is_limited() }
+  }
 }
 
 pub type OwnCap = uncapped | capped(Int)
@@ -81,4 +84,22 @@ pub proof fn what_no_limit_covers_may_be_left_out(
 
 pub proof fn a_bands_open_end_is_not_left_out(tick: Int) {
   claim passes_five_or_less([Band { from: 0, tick }]) == (0 < tick <= 5)
+}
+
+data Waivable<T> { value: T }
+
+Waivable<T: Checked> is Checked { value as Range.between(1, 5).or_left_out() }
+
+fn passes_waivable<T: Checked + Copy>(value: T) -> Bool { check(Waivable { value }).is_empty() }
+
+pub proof fn a_venue_may_allow_it(most: Int?, cap: Cap) {
+  claim passes_waivable(most) == (most is none or is_one_to_five(most))
+  claim passes_waivable(cap) == (cap is :uncapped or cap.is_one_to_five())
+}
+
+pub proof fn that_excuses_nothing_from_another_range(most: Int?, cap: Cap) {
+  claim passes_waivable(Ceilinged { value: most }) == is_one_to_five(most)
+  claim passes_waivable(Ceilinged { value: cap }) == cap.is_one_to_five()
+  claim passes_five_or_less(Waivable { value: most }) == is_one_to_five(most)
+  claim passes_five_or_less(Waivable { value: cap }) == cap.is_one_to_five()
 }

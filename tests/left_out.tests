@@ -194,3 +194,14 @@ OpenLadder is Checked {
 test "a venue's own row may have an open end if its range allows that" {
   expect report(OpenLadder { rows }) == []
 }
+
+type Extending = freely | up_to(times: Int?, each_time: Box<Cap?>)
+
+// This is nested more deeply than the prover follows, so every combination is tried here.
+test "a sheet passes only with all of its limits, however they're nested" {
+  times = each<Int?>(none, 3, 4)
+  each_time = each<Cap?>(none, :uncapped, :capped(3), :capped(4))
+  extending = each<Extending?>(none, :freely, :up_to(times, Box.of(each_time)))
+  is_limited = extending is some(:up_to(_, _)) and times == 3 and each_time is some(:capped(3))
+  expect report(Limited { limit: [extending] }).is_empty() == is_limited
+}
