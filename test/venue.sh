@@ -18,17 +18,35 @@ data Wide {
 $(seq -f '  limit%g: Int = 1,' 100)
 }
 
-data Settings { ticks: TickTable, counts: List<Int>, wide: Wide, others: Map<Text, Settings> }
+type Cap = uncapped | capped(Int)
 
-Settings is Checked { counts as Range.at_most(5), wide as Range.at_most(5) }
+data Settings {
+  ticks: TickTable,
+  counts: List<Int>,
+  caps: List<Cap>,
+  pauses: List<Int?>,
+  wide: Wide,
+  others: Map<Text, Settings>,
+}
+
+Settings is Checked {
+  counts as Range.at_most(5)
+  caps as Range.at_most(5)
+  pauses as Range.at_most(5).or_left_out()
+  wide as Range.at_most(5)
+}
 
 fn main() {
   var bands = List.filled_by(1_000_000, at => Band { from: at, to: at + 1, tick: 1 })
   bands.push(Band { from: 1_000_001, tick: 1 })
   var counts = List.filled(1_000_000, 5)
   counts.push(6)
+  var caps = List.filled(1_000_000, Cap.capped(5))
+  caps.push(:uncapped)
+  var pauses = List.filled<Int?>(1_000_000, none)
+  pauses.push(6)
   wide = Wide { limit100: 7 }
-  settings = Settings { ticks: TickTable { bands }, counts, wide, others: Map() }
+  settings = Settings { ticks: TickTable { bands }, counts, caps, pauses, wide, others: Map() }
   for problem in auctionsheet.check(settings) { Console.print("{problem}") }
 }
 END
@@ -38,6 +56,8 @@ stet build -o review
 diff - report <<END
 ticks: there's a gap before bands[1000000]
 counts[1000000]: 6 is outside its range (5 or less)
+caps[1000000].uncapped: it's left out, which its range (5 or less) doesn't allow
+pauses[1000000]: 6 is outside its range (5 or less, or left out)
 wide.limit100: 7 is outside its range (5 or less)
 END
 
