@@ -52,7 +52,7 @@ A record's `is Checked` line gives each field `Range.between(low, high)`, `Range
 - **Every number and Duration needs a range,** and is a problem without one. A range in a `where`, such as `Int where 0 <= it <= 9`, counts too, though a value outside it can't be made at all, so it never shows in a report.
 - **A range covers all that's inside its field:** a list's items, a Map's values, both sides of a `Collar`, or the tick sizes of a `TickTable` (which needs no range). A value has to meet every range that covers it. A Map's keys have to meet just the ranges that their own types declare.
 - **The walk goes through** records, tuples, variants, optionals, lists, arrays, Sets, Maps, Boxes, and refined and distinct types. It checks integers of up to 64 bits, Decimals, floats and Durations. Texts, Bools, Chars, dates, times of day and Moments need no range, and a limit on one is a problem.
-- **Any other field stops the build.** Write `skip field` in the line to leave it out. A record with private fields also says `may read` there.
+- **Any other field stops the build.** Write `skip field` in the line to have the walk pass over it. A record with private fields also says `may read` there.
 
 ### Settings that are left out
 A setting is *left out* when it's an absent optional, or a case that holds nothing in a variant whose other cases hold values, such as `:uncapped` in `uncapped | capped(Int)`. That may mean "no limit", so it breaks each range that covers it, with the fault `:left_out`: "most_extensions: it's left out, which its range (0 to 3) doesn't allow". An empty list, Set or Map isn't left out, and nor is the open end of a `Band`.
