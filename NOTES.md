@@ -1,7 +1,7 @@
 # Notes
 
 ## Open questions about the spec
-None.
+- "A need isn't a setting, so no range applies to its numbers. Fields are checked as usual." What if a venue keeps a `Need` in a field? For now that's a field like any other: its numbers need a range, and it's surveyed only if the record's `needs` states it. To exempt it, the venue writes `skip`. The other reading would ignore a range that the venue had declared, against rule 1.
 
 ## Rules that must always hold
 1. A sheet never passes with a setting outside its declared range, however deep in the record that setting is. For a float, see its rule below.
@@ -12,6 +12,10 @@ None.
 6. If no valid tick fits inside a collar, I'm told so, and get no prices.
 7. A sheet never passes with a setting left out, unless every range that covers that setting allows it.
 8. `or_left_out` never lets through a value that's outside its range, and the rule on what's left out adds no problem to a sheet with nothing left out.
+9. If a sheet passes, then at every whole reference price in each need's span, on a tick or not, the collar has room on both sides and gives prices.
+10. A reference that counts is in a stretch exactly when it lacks room on that side.
+11. With the least percentage, that side has no stretch. With 0.0001 less, it has one.
+12. A survey's time doesn't grow with the span's width or the count, and a table of 100,000 bands takes under a second.
 
 ## Other rules
 - Ticks count from zero: a band from 102 with a tick of 5 has the prices 105, 110 and so on, and not 102 or 107. A band that doesn't start on a multiple of its tick passes, even if it has no valid price at all.
@@ -33,3 +37,6 @@ None.
 - A time that's kept as a count, such as a `UnixSeconds` or a `NanoDuration`, is a number, and its range is in that count's unit. A `UnixSeconds` or a `UnixMilliseconds` passes with no range, since its own `where` counts as one.
 - A setting that's left out is reported as `:left_out`, whatever its type, so an absent `Text?` under a limit is left out, and not of the wrong kind. A case's path ends with the case's name.
 - A value, or a setting that's left out, is reported once for each range that it breaks, the outermost first. A range whose ends are the wrong way round allows no value.
+- There's no least percentage if the one that's needed is too large for a `Percent`, even though the collar's top would fit an Int.
+- A variant or a distinct type may state needs, as a record does. A need in a skipped field isn't surveyed.
+- Two needs may have the same name, and each is reported.
