@@ -20,6 +20,12 @@ pub type Percent = collar.Percent
 pub type Collar = collar.Collar
 pub type CollarError = collar.CollarError
 
+pub type Need = collar.Need
+pub type Survey = collar.Survey
+pub type SideSurvey = collar.SideSurvey
+pub type Stretch = collar.Stretch
+pub type SurveyError = collar.SurveyError
+
 pub type Range = ranges.Range
 pub type Problem = walk.Problem
 pub type Fault = walk.Fault

@@ -1,5 +1,8 @@
 // Collars around a reference price, rounded inward to a table's valid ticks.
 
+part survey, legs
+
+import ./ranks { Ranks, Run }
 import ./ticks { Prices, TableFault, TickTable }
 
 // 2.5 means 2.5%.

@@ -10,6 +10,10 @@ internal fn Run.at(self, step: Int) -> Int { @first + step * @tick }
 
 internal fn Run.last(self) -> Int { @at(@steps) }
 
+internal fn Run.cut_to(self, most_steps: Int) -> Run {
+  Run { ..self, steps: min(@steps, most_steps) }
+}
+
 internal type Ranks { table: TickTable, under_band: List<Int> }
 
 internal fn Ranks.new(table: TickTable) -> Ranks {

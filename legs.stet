@@ -1,0 +1,67 @@
+// A need's references, cut into legs that are each simple enough to survey in one step.
+//
+// A reference has room if the collar reaches its target, which is the valid price that's the needed
+// count of ticks away. While the references stay in one band and their targets stay in one band,
+// both move in even steps. So a span has at most about two legs for each band, however wide it is.
+
+part of collar
+
+// A leg has no reach if the table runs out before its references' targets.
+data Leg { references: Run, reach: Reach? }
+
+// How far the first reference is from its target, and what each step adds to that.
+data Reach { distance: Int, growth: Int }
+
+// Returns the longest leg that starts at this reference.
+fn leg_from(ranks: Ranks, need: Need, side: Side, reference: Int) -> Leg {
+  rank = ranks.count_under(reference)
+  var references = Run { first: reference, tick: 1, steps: 0 }, is_on_tick = false
+  if ranks.run_from(rank) is some(run) and run.first == reference {
+    references = run.cut_to((need.last - reference) / run.tick)
+    is_on_tick = true
+  }
+
+  // A reference that's off a tick has the rank of the first valid price above it.
+  target_rank = match side {
+    :below => rank - need.ticks
+    :above => {
+      rank.checked_add(if is_on_tick { need.ticks } else { need.ticks - 1 })
+        else return Leg { references, reach: none }
+    }
+  }
+
+  if target_rank < 0 {
+    return Leg { references: references.cut_to(-1 - target_rank), reach: none }
+  }
+
+  targets = ranks.run_from(target_rank) else return Leg { references, reach: none }
+  reach = match side {
+    :below => Reach { distance: reference - targets.first, growth: references.tick - targets.tick }
+    :above => Reach { distance: targets.first - reference, growth: targets.tick - references.tick }
+  }
+
+  Leg { references: references.cut_to(targets.steps), reach }
+}
+
+// Returns the references that lack room. The slack changes evenly along a leg, so they're all
+// together at one end of it.
+fn Leg.lacking(self, percent: Percent) -> Stretch? {
+  run = @references
+  reach = @reach else return Stretch { first: run.first, last: run.last() }
+  at_first = slack(percent, run.first, reach.distance)
+  at_last = slack(percent, run.last(), reach.at(run.steps))
+  change = slack(percent, run.tick, reach.growth)
+  match (at_first < 0, at_last < 0) {
+    (false, false) => none
+    (true, true) => Stretch { first: run.first, last: run.last() }
+    (true, false) => Stretch { first: run.first, last: run.at(Int((-1 - at_first) / change)) }
+    (false, true) => Stretch { first: run.at(Int(at_first / -change) + 1), last: run.last() }
+  }
+}
+
+fn Reach.at(self, step: Int) -> Int { @distance + step * @growth }
+
+// How much further than this distance a collar reaches, in millionths of a price's unit.
+fn slack(percent: Percent, reference: Int, distance: Int) -> i128 {
+  i128(reference) * percent.units - i128(distance) * hundred_percent.units
+}

@@ -1,0 +1,79 @@
+// Compares a survey with one that lists every valid price, and tries every reference.
+import auctionsheet { Band, Collar, Need, Percent, Stretch, TickTable }
+
+type Width = Int where 1 <= it <= 40
+type Tick = Int where 1 <= it <= 12
+type Reference = Int where 0 <= it <= 150
+type Count = Int where 1 <= it <= 8
+type Tenths = Int where 0 <= it <= 1_500
+
+// No collar here reaches this far, and nor does the eighth valid price above any reference.
+const horizon = 1_000
+
+fn table_of(steps: [(Width, Tick)], last_tick: Tick, has_end: Bool) -> TickTable {
+  var bands = List<Band>(), from = 0
+  for (width, tick) in steps {
+    bands.push(Band { from, to: from + width, tick })
+    from += width
+  }
+
+  bands.push(Band { from, to: if has_end { from + 30 } else { none }, tick: last_tick })
+  TickTable { bands }
+}
+
+// `direction` is -1 for the side below, and 1 for the side above.
+data Model { valid: List<Int>, need: Need, direction: Int }
+
+fn valid_prices(table: TickTable) -> List<Int> {
+  List.filled_by(horizon, price => price).filter(price => {
+    table.bands.any(band => band.from <= price < (band.to else horizon) and price % band.tick == 0)
+  })
+}
+
+fn Model.references(self) -> List<Int> {
+  between = @valid.filter(price => @need.first < price < @need.last)
+  var references = [@need.first] + between + [@need.last]
+  references.dedup()
+  references
+}
+
+fn Model.has_room(self, percent: Percent, reference: Int) -> Bool {
+  room = @valid.count(price => {
+    0 < (price - reference) * @direction * 1_000_000 <= reference * percent.units
+  })
+
+  room >= @need.ticks
+}
+
+fn Model.stretches(self, percent: Percent) -> List<Stretch> {
+  references = @references()
+  var stretches = List<Stretch>()
+  for lacking in references.split_where(reference => @has_room(percent, reference)) {
+    if lacking.first() is some(first) and lacking.last() is some(last) {
+      stretches.push(Stretch { first, last })
+    }
+  }
+
+  stretches
+}
+
+test "a survey agrees with trying every reference" (
+  steps: List<(Width, Tick)>,
+  last_tick: Tick,
+  has_end: Bool,
+  one_end: Reference,
+  other_end: Reference,
+  ticks: Count,
+  below: Tenths,
+  above: Tenths,
+) {
+  table = table_of(steps, last_tick, has_end)
+  need = Need { first: min(one_end, other_end), last: max(one_end, other_end), ticks }
+  scale = each(100, 1_000)
+  collar = Collar { below: Percent.units(below * scale), above: Percent.units(above * scale) }
+  survey = collar.survey(table, need)
+
+  valid = valid_prices(table)
+  expect survey.below.stretches == Model { valid, need, direction: -1 }.stretches(collar.below)
+  expect survey.above.stretches == Model { valid, need, direction: 1 }.stretches(collar.above)
+}
