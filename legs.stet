@@ -59,6 +59,20 @@ fn Leg.lacking(self, percent: Percent) -> Stretch? {
   }
 }
 
+// Returns the least percentage that gives room at all of the leg's references. If both ends of a
+// leg have room, so does all that's between them.
+fn Leg.least_percent(self) -> Percent? {
+  reach = try @reach
+  at_first = try percent_to_reach(@references.first, reach.distance)
+  at_last = try percent_to_reach(@references.last(), reach.at(@references.steps))
+  max(at_first, at_last)
+}
+
+// There's none if the reference is zero, or if the answer is too large for a Percent.
+fn percent_to_reach(reference: Int, distance: Int) -> Percent? {
+  Percent.units(try distance.mul_div(hundred_percent.units, reference, :ceiling))
+}
+
 fn Reach.at(self, step: Int) -> Int { @distance + step * @growth }
 
 // How much further than this distance a collar reaches, in millionths of a price's unit.

@@ -11,7 +11,9 @@ pub data Stretch { first: Int, last: Int }
 
 pub data Survey { below: SideSurvey, above: SideSurvey }
 
-pub data SideSurvey { stretches: List<Stretch> }
+// The stretches are listed from the lowest. The least percentage is the one that would leave none,
+// and is absent if no percentage would.
+pub data SideSurvey { stretches: List<Stretch>, least_percent: Percent? }
 
 type Side = below | above
 
@@ -37,14 +39,17 @@ pub fn Collar.survey(self, table: TickTable, need: Need) -> Survey fails SurveyE
   if highest_whole_price(need.last, @above) is none { fail :too_large }
 
   ranks = Ranks.new(table)
-  Survey {
-    below: survey_side(ranks, need, :below, @below),
-    above: survey_side(ranks, need, :above, @above),
+  var above = survey_side(ranks, need, :above, @above)
+  if above.least_percent is some(least) and highest_whole_price(need.last, least) is none {
+    above.least_percent = none
   }
+
+  Survey { below: survey_side(ranks, need, :below, @below), above }
 }
 
 fn survey_side(ranks: Ranks, need: Need, side: Side, percent: Percent) -> SideSurvey {
-  var stretches = List<Stretch>(), reference = need.first, previous: Int? = none
+  var stretches = List<Stretch>(), least_percent: Percent? = Percent(0)
+  var reference = need.first, previous: Int? = none
   loop {
     leg = leg_from(ranks, need, side, reference)
     if leg.lacking(percent) is some(stretch) {
@@ -57,12 +62,15 @@ fn survey_side(ranks: Ranks, need: Need, side: Side, percent: Percent) -> SideSu
       }
     }
 
+    least_percent = wider(least_percent, leg.least_percent())
     last = leg.references.last()
-    if last == need.last { return SideSurvey { stretches } }
+    if last == need.last { return SideSurvey { stretches, least_percent } }
     previous = last
     reference = reference_after(ranks, need, last)
   }
 }
+
+fn wider(a: Percent?, b: Percent?) -> Percent? { max(try a, try b) }
 
 fn reference_after(ranks: Ranks, need: Need, reference: Int) -> Int {
   run = ranks.run_from(ranks.count_under(reference + 1)) else return need.last

@@ -1,5 +1,5 @@
 // Compares a survey with one that lists every valid price, and tries every reference.
-import auctionsheet { Band, Collar, Need, Percent, Stretch, TickTable }
+import auctionsheet { Band, Collar, Need, Percent, SideSurvey, Stretch, TickTable }
 
 type Width = Int where 1 <= it <= 40
 type Tick = Int where 1 <= it <= 12
@@ -7,7 +7,7 @@ type Reference = Int where 0 <= it <= 150
 type Count = Int where 1 <= it <= 8
 type Tenths = Int where 0 <= it <= 1_500
 
-// No collar here reaches this far, and nor does the eighth valid price above any reference.
+// The model stops here, which is past every collar that's surveyed.
 const horizon = 1_000
 
 fn table_of(steps: [(Width, Tick)], last_tick: Tick, has_end: Bool) -> TickTable {
@@ -57,6 +57,18 @@ fn Model.stretches(self, percent: Percent) -> List<Stretch> {
   stretches
 }
 
+// Any reference but zero reaches the horizon with this.
+const widest: Percent = 100_000
+
+fn Model.expect_of(self, found: SideSurvey, percent: Percent) {
+  expect found.stretches == @stretches(percent)
+  if found.least_percent is some(least) {
+    expect @stretches(least) == [] and @stretches(least - 0.0001) != []
+  } else {
+    expect @stretches(widest) != []
+  }
+}
+
 test "a survey agrees with trying every reference" (
   steps: List<(Width, Tick)>,
   last_tick: Tick,
@@ -74,6 +86,6 @@ test "a survey agrees with trying every reference" (
   survey = collar.survey(table, need)
 
   valid = valid_prices(table)
-  expect survey.below.stretches == Model { valid, need, direction: -1 }.stretches(collar.below)
-  expect survey.above.stretches == Model { valid, need, direction: 1 }.stretches(collar.above)
+  Model { valid, need, direction: -1 }.expect_of(survey.below, collar.below)
+  Model { valid, need, direction: 1 }.expect_of(survey.above, collar.above)
 }
