@@ -27,10 +27,11 @@ pub type Stretch = collar.Stretch
 pub type SurveyError = collar.SurveyError
 
 pub type Range = ranges.Range
+pub type StatedNeed = walk.StatedNeed
 pub type Problem = walk.Problem
 pub type Fault = walk.Fault
 pub trait Checked = walk.Checked
 
-// Walks a venue's whole record, and lists all that's wrong with it in the order of its fields. The
-// settings pass if the list is empty.
+// Walks a venue's whole record, and lists all that's wrong with it in the order of its fields,
+// and then of its needs. The settings pass if the list is empty.
 pub fn check(settings: any Checked) -> List<Problem> { walk.problems_in(settings) }

@@ -2,7 +2,7 @@
 
 import time { Date, TimeOfDay, YearMonth }
 import type_parts { Array, Optional, Rule, Slice }
-import ./collar { Collar, CollarError, Percent }
+import ./collar { Collar, CollarError, Need, Percent, SideSurvey, Stretch, SurveyError }
 import ./ranges { Amount, Range, steps_in }
 import ./ticks { Band, TableFault, TickTable }
 
@@ -17,6 +17,8 @@ pub type Fault =
   | bad_table(TableFault)
   | negative_percent
   | band_outside_table
+  | too_little_room(stretch: Stretch, ticks: Int, least_percent: Percent?)
+  | survey_refused(SurveyError)
 
 Problem is Shown {
   fn text(self) -> Text {
@@ -28,11 +30,20 @@ Problem is Shown {
       :bad_table(fault) => "{fault}"
       :negative_percent => "{CollarError.negative_percent}"
       :band_outside_table => "this band isn't in a tick table"
+      :too_little_room(stretch, ticks, least_percent) => {
+        least = if least_percent is some(percent) { "{Amount.of_decimal(percent)}" } else { "none" }
+        "too little room at references {stretch.first} to {stretch.last} "
+          + "(ticks needed: {ticks}, least percentage: {least})"
+      }
+      :survey_refused(error) => "{error}"
     }
 
     if @path.is_empty() { reason } else { "{@path}: {reason}" }
   }
 }
+
+// A need as a record states it, with the collar and the table that have to meet it.
+pub data StatedNeed { name: Text, collar: Collar, table: TickTable, need: Need }
 
 // A type that the walk can go through. A record's line gives its fields their ranges.
 pub trait Checked reads {
@@ -41,11 +52,14 @@ pub trait Checked reads {
   // A type that's a tick table of the venue's own design gives this, to be checked as one too.
   tick_table(self) -> TickTable? uses nothing { none }
 
+  // The room that the type's collars have to leave. A collar is only surveyed if it's stated here.
+  needs(self) -> List<StatedNeed> uses nothing { [] }
+
   // A list of Bands is a tick table, even if it's empty.
   internal const is_band: Bool = false
   internal as_band(self) -> Band? uses nothing { none }
 
-  // Checks all but the type's tick_table, so the walk calls it by way of Place.check.
+  // Checks all but the type's tick_table and needs, so the walk calls it by way of Place.check.
   //
   // This has no claim on purpose. Each venue's release would have to prove it again for each of its
   // own types, which takes a minute or fails on a wide record. The claims are on the steps below.
@@ -65,8 +79,18 @@ internal type Place {
 
 internal fn problems_in(settings: any Checked) -> List<Problem> { Place {}.check(settings) }
 
-// A value of any kind may stand for a table, so that's checked here and not by each kind's visit.
+// A value of any kind may stand for a table or state needs, so those are checked from here and not
+// by each kind's visit.
 fn Place.check(self, value: any Checked) -> List<Problem> {
+  var problems = @check_settings(value)
+  for stated in value.needs() {
+    problems.append(@field(stated.name, none).check_need(stated))
+  }
+
+  problems
+}
+
+fn Place.check_settings(self, value: any Checked) -> List<Problem> {
   ticks = value.tick_table() else return value.visit(self)
   @check_table(ticks) + value.visit(@enter(ticks))
 }
@@ -185,6 +209,19 @@ fn Place.check_left_out(self) -> List<Problem> {
 
   broken = @ranges.filter(range => not range.allows_left_out)
   broken.map(range => @problem(:left_out(range)))
+}
+
+fn Place.check_need(self, stated: StatedNeed) -> List<Problem> {
+  survey = stated.collar.survey(stated.table, stated.need) catch error {
+    return [@problem(:survey_refused(error))]
+  }
+
+  @field("below", none).check_room(survey.below, stated.need)
+    + @field("above", none).check_room(survey.above, stated.need)
+}
+
+fn Place.check_room(self, side: SideSurvey, need: Need) -> List<Problem> {
+  side.stretches.map(stretch => @problem(:too_little_room(stretch, need.ticks, side.least_percent)))
 }
 
 // A table needs no range. If it has one, that limits the sizes of its ticks.
