@@ -1,5 +1,5 @@
 # auctionsheet
-A Stet package that checks a venue's auction settings before a change is approved. It walks a record of the venue's own design, checks each field against its declared range and each tick table for its form, and rounds collars inward to valid ticks.
+A Stet package that checks a venue's auction settings before a change is approved. It walks a record of the venue's own design, checks each field against its declared range and each tick table for its form, refuses a collar that leaves an auction too little room, and rounds collars inward to valid ticks.
 
 Add it to your program with `stet add PATH/TO/THIS/FOLDER venue/auctionsheet`.
 
@@ -43,6 +43,7 @@ demo/main.stet is a longer example.
 | `check(settings)` | Lists every `Problem` in the record, each with a `path` and a `fault`. The settings pass if there are none. |
 | `ticks.faults()` | Lists what's wrong with one `TickTable`. |
 | `collar.prices(ticks, reference)` | Returns the `lower` and `upper` valid prices inside the collar, or fails with `:no_valid_tick`. Bad input fails with `:bad_table`, `:negative_percent`, `:negative_reference` or `:too_large` (the collar's top doesn't fit an Int). |
+| `collar.survey(ticks, need)` | Returns, for `below` and `above`, the `stretches` of references that lack room and the `least_percent` that would leave none. Bad input fails with the first that applies of `:bad_table`, `:negative_percent`, `:bad_need` (the span is negative or backwards, or the count is under 1) and `:too_large` (at the span's end). |
 
 Prices are Ints, in the venue's smallest unit. A `Band` runs from `from` up to but not including `to`, and the last may leave `to` out. Its valid prices are the multiples of its `tick`. A `Percent` has four decimal places, and 2.5 means 2.5%.
 
@@ -77,6 +78,38 @@ Ladder is Checked {
   }
 }
 ```
+
+## Room to move
+A collar can be in range and still hold hardly any valid prices. With a tick of 50, a 0.2% collar around 10,050 holds just that price, and around 10,025 it holds none.
+
+A `Need` is a span of reference prices from `first` to `last`, both included, and a count of `ticks`. A collar has *room below* a reference if at least that many valid prices, of any band, are inside the unrounded collar and strictly below the reference. *Room above* is alike.
+
+A survey looks at the span's two ends, on a tick or not, and each valid price between them. If those all have room, so does every other price in the span. For each side it gives:
+- **Every `Stretch` of those references that lack room,** lowest first, as its `first` and `last` reference. Neighbors that both lack room are in one stretch.
+- **The least percentage that gives room at all of them,** whether or not they have it now. There's none if no percentage would do, as when the table runs out of prices, or the collar's top would become too large.
+
+**`check` only surveys the needs that a sheet states.** A sheet that states none can pass with a collar that leaves no room, as the `Settings` at the top would with a collar of 0.5% if its coarser tick were 500. So give each collar a need, in the record that has it or in one around that:
+
+```stet
+import venue/auctionsheet { Checked, Collar, Need, Range, StatedNeed, TickTable }
+
+data Segment { ticks: TickTable, opening: Collar, closing: Collar }
+
+Segment is Checked {
+  opening as Range.at_most(20)
+  closing as Range.at_most(20)
+
+  fn needs(self) -> List<StatedNeed> {
+    need = Need { first: 5_000, last: 50_000, ticks: 1 }
+    [
+      StatedNeed { name: "opening", collar: @opening, table: @ticks, need: Need { ..need, ticks: 2 } },
+      StatedNeed { name: "closing", collar: @closing, table: @ticks, need },
+    ]
+  }
+}
+```
+
+Each stretch is a problem with the fault `:too_little_room`, such as "segments[1].closing.below: too little room at references 10050 to 24950 (ticks needed: 1, least percentage: 0.4976)". A survey that's refused is one problem, with `:survey_refused`. These follow the record's other problems, in the order of its needs, with below before above. No range applies to the numbers of a need that's stated.
 
 ## What's proved
 For every table, collar and reference price:

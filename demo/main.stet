@@ -1,6 +1,6 @@
-// A program that uses the package. It reviews two changes to a venue's settings, and shows the
+// A program that uses the package. It reviews three changes to a venue's settings, and shows the
 // collars that the sound one would give.
-import auctionsheet { Band, Checked, Collar, Percent, Range, TickTable }
+import auctionsheet { Band, Checked, Collar, Need, Percent, Range, StatedNeed, TickTable }
 
 data Extensions { most: Int, length: Duration }
 
@@ -11,10 +11,17 @@ Extensions is Checked {
 
 data Settings { name: Text, ticks: TickTable, collar: Collar, extensions: Extensions }
 
-Settings is Checked { collar as Range.between(Percent(0.1), Percent(20)) }
+Settings is Checked {
+  collar as Range.between(Percent(0.1), Percent(20))
+
+  fn needs(self) -> List<StatedNeed> {
+    need = Need { first: 500, last: 50_000, ticks: 1 }
+    [StatedNeed { name: "auction", collar: @collar, table: @ticks, need }]
+  }
+}
 
 // Prices are in cents.
-const sound = Settings {
+const too_tight = Settings {
   name: "Tighter collar",
   ticks: TickTable {
     bands: [
@@ -25,6 +32,13 @@ const sound = Settings {
   },
   collar: Collar { below: 0.2, above: 0.2 },
   extensions: Extensions { most: 2, length: 2m },
+}
+
+// These are the least percentages that the report on too_tight gives.
+const sound = Settings {
+  ..too_tight,
+  name: "Tightest collar with room",
+  collar: Collar { below: 0.4976, above: 0.5 },
 }
 
 const hasty = Settings {
@@ -55,5 +69,6 @@ fn review(settings: Settings) {
 
 fn main() {
   review(hasty)
+  review(too_tight)
   review(sound)
 }
