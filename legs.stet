@@ -15,7 +15,7 @@ data Reach { distance: Int, growth: Int }
 // Returns the longest leg that starts at this reference.
 fn leg_from(ranks: Ranks, need: Need, side: Side, reference: Int) -> Leg {
   rank = ranks.count_under(reference)
-  var references = Run { first: reference, tick: 1, steps: 0 }, is_on_tick = false
+  var references = Run.single(reference), is_on_tick = false
   if ranks.run_from(rank) is some(run) and run.first == reference {
     references = run.cut_to((need.last - reference) / run.tick)
     is_on_tick = true
