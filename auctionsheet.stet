@@ -11,6 +11,8 @@ import ./ranges
 import ./ticks
 import ./walk
 
+pub type Side = collar.Side
+
 pub type Band = ticks.Band
 pub type TickTable = ticks.TickTable
 pub type TableFault = ticks.TableFault

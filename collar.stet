@@ -1,8 +1,8 @@
 // Collars around a reference price, rounded inward to a table's valid ticks.
 
-part survey, legs
+part survey, legs, proofs/room, proofs/legs
 
-import ./ranks { Ranks, Run }
+import ./ranks { Ranks, Run, has_rank, rank_grows, rank_of }
 import ./ticks { Prices, TableFault, TickTable }
 
 // 2.5 means 2.5%.

@@ -117,6 +117,10 @@ internal spec fn has_rank(table: TickTable, price: Int, rank: Int) -> Bool {
 
 internal spec fn Run.price(self, step: Int) -> Int { @first + step * @tick }
 
+internal spec fn Run.has(self, price: Int) -> Bool {
+  any step in 0..=@steps { @price(step) == price }
+}
+
 // The run's prices are valid, and it misses none between them.
 internal spec fn Run.is_ranked_from(self, table: TickTable, rank: Int) -> Bool {
   every step in 0..=@steps { has_rank(table, @price(step), rank + step) }

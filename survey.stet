@@ -15,7 +15,7 @@ pub data Survey { below: SideSurvey, above: SideSurvey }
 // and is absent if no percentage would.
 pub data SideSurvey { stretches: List<Stretch>, least_percent: Percent? }
 
-type Side = below | above
+pub type Side = below | above
 
 pub type SurveyError = bad_table(List<TableFault>) | negative_percent | bad_need | too_large
 
@@ -48,9 +48,14 @@ pub fn Collar.survey(self, table: TickTable, need: Need) -> Survey fails SurveyE
 }
 
 fn survey_side(ranks: Ranks, need: Need, side: Side, percent: Percent) -> SideSurvey {
+  proved require need.is_sound(), percent >= 0
+
   var stretches = List<Stretch>(), least_percent: Percent? = Percent(0)
   var reference = need.first, previous: Int? = none
   loop {
+    invariant need.counts(ranks.table, reference)
+    decreases need.last - reference
+
     leg = leg_from(ranks, need, side, reference)
     if leg.lacking(percent) is some(stretch) {
       if stretch.first == reference
@@ -73,6 +78,60 @@ fn survey_side(ranks: Ranks, need: Need, side: Side, percent: Percent) -> SideSu
 fn wider(a: Percent?, b: Percent?) -> Percent? { max(try a, try b) }
 
 fn reference_after(ranks: Ranks, need: Need, reference: Int) -> Int {
+  proved require 0 <= need.first <= reference < need.last
+  claim reference < result and need.counts(ranks.table, result)
+  claim every between in reference + 1..result { not ranks.table.allows(between) } by {
+    rank_grows(ranks.table, reference + 1, between)
+    rank_grows(ranks.table, between, result)
+    rank_grows(ranks.table, between, Int.max_value() + 1)
+  }
+
   run = ranks.run_from(ranks.count_under(reference + 1)) else return need.last
+  prove has_rank(ranks.table, run.price(0), rank_of(ranks.table, reference + 1))
+  proof if run.first <= reference { rank_grows(ranks.table, run.first, reference + 1) }
+  proof if need.last < run.first { rank_grows(ranks.table, need.last, run.first) }
   min(run.first, need.last)
+}
+
+// How far the price is from the reference. It's negative if the price is on the other side.
+pub spec fn Side.distance(self, reference: Int, price: Int) -> Int {
+  if self is :below { reference - price } else { price - reference }
+}
+
+pub spec fn Need.is_sound(self) -> Bool { 0 <= @first <= @last and @ticks >= 1 }
+
+// The reference is one of the span's ends, or a valid price between them.
+pub spec fn Need.counts(self, table: TickTable, reference: Int) -> Bool {
+  @first <= reference <= @last
+    and (reference == @first or reference == @last or table.allows(reference))
+}
+
+// A collar whose percentage on this side has these units, which are millionths of the reference,
+// holds enough valid prices there. Each Int is tried as a price.
+pub spec fn Need.has_room(self, table: TickTable, side: Side, units: Int, reference: Int) -> Bool {
+  opaque
+  room_under(table, side, reference * units, reference, Int.max_value() + 1) >= @ticks
+}
+
+// Counts the valid prices under `end` that are on this side, and within reach. That's in
+// millionths.
+spec fn room_under(table: TickTable, side: Side, reach: Int, reference: Int, end: Int) -> Int {
+  if end <= 0 { return 0 }
+  is_room = table.allows(end - 1) and 0 < side.distance(reference, end - 1) * 1_000_000 <= reach
+  room_under(table, side, reach, reference, end - 1) + Int(is_room)
+}
+
+pub spec fn Stretch.has(self, reference: Int) -> Bool { @first <= reference <= @last }
+
+pub spec fn Need.has_room_between(
+  self,
+  table: TickTable,
+  side: Side,
+  units: Int,
+  low: Int,
+  high: Int,
+) -> Bool {
+  every reference in low..=high {
+    if @counts(table, reference) { @has_room(table, side, units, reference) }
+  }
 }
