@@ -11,8 +11,6 @@ import ./ranges
 import ./ticks
 import ./walk
 
-pub type Side = collar.Side
-
 pub type Band = ticks.Band
 pub type TickTable = ticks.TickTable
 pub type TableFault = ticks.TableFault
@@ -27,6 +25,7 @@ pub type Survey = collar.Survey
 pub type SideSurvey = collar.SideSurvey
 pub type Stretch = collar.Stretch
 pub type SurveyError = collar.SurveyError
+pub type Side = collar.Side  // For a venue's own claims about room.
 
 pub type Range = ranges.Range
 pub type StatedNeed = walk.StatedNeed

@@ -32,6 +32,32 @@ SurveyError is Shown {
 
 // The references that count are the span's two ends, and each valid price between them.
 pub fn Collar.survey(self, table: TickTable, need: Need) -> Survey fails SurveyError {
+  claim if succeeds {
+    need.lacks_room_in(table, :below, @below, result.below.stretches, need.last)
+      and need.lacks_room_in(table, :above, @above, result.above.stretches, need.last)
+  }
+
+  claim if succeeds {
+    need.are_whole(table, result.below.stretches) and need.are_whole(table, result.above.stretches)
+  }
+
+  claim if succeeds {
+    need.has_least(table, :below, result.below.least_percent)
+      and need.has_least(table, :above, result.above.least_percent)
+  }
+
+  claim if not table.is_well_formed() {
+    fails :bad_table(_)
+  } else if @below < 0 or @above < 0 {
+    fails :negative_percent
+  } else if not need.is_sound() {
+    fails :bad_need
+  } else if @contains(need.last, Int.max_value() + 1) {
+    fails :too_large
+  } else {
+    succeeds
+  }
+
   faults = table.faults()
   if not faults.is_empty() { fail :bad_table(faults) }
   if @below < 0 or @above < 0 { fail :negative_percent }
@@ -40,24 +66,43 @@ pub fn Collar.survey(self, table: TickTable, need: Need) -> Survey fails SurveyE
 
   ranks = Ranks.new(table)
   var above = survey_side(ranks, need, :above, @above)
+  proof no_narrower_one_would_do(table, need, :above, above.least_percent)
   if above.least_percent is some(least) and highest_whole_price(need.last, least) is none {
     above.least_percent = none
   }
 
-  Survey { below: survey_side(ranks, need, :below, @below), above }
+  below = survey_side(ranks, need, :below, @below)
+  proof no_narrower_one_would_do(table, need, :below, below.least_percent)
+  Survey { below, above }
 }
 
 fn survey_side(ranks: Ranks, need: Need, side: Side, percent: Percent) -> SideSurvey {
   proved require need.is_sound(), percent >= 0
+  claim need.lacks_room_in(ranks.table, side, percent, result.stretches, need.last)
+  claim need.are_whole(ranks.table, result.stretches)
+  claim need.is_least_up_to(ranks.table, side, result.least_percent, need.last)
 
   var stretches = List<Stretch>(), least_percent: Percent? = Percent(0)
   var reference = need.first, previous: Int? = none
   loop {
     invariant need.counts(ranks.table, reference)
+    invariant need.lacks_room_in(ranks.table, side, percent, stretches, reference - 1)
+    invariant need.are_whole(ranks.table, stretches)
+    invariant if previous is some(done) {
+      need.are_neighbors(ranks.table, done, reference)
+        and (every stretch in stretches { stretch.last <= done })
+        and need.is_least_up_to(ranks.table, side, least_percent, done)
+    } else {
+      reference == need.first and stretches.is_empty() and least_percent == Percent(0)
+    }
+
     decreases need.last - reference
 
     leg = leg_from(ranks, need, side, reference)
-    if leg.lacking(percent) is some(stretch) {
+    lacking = leg.lacking(percent)
+    proof lacking_along_a_leg(ranks.table, need, side, leg, percent.units, lacking)
+    spec before = stretches
+    if lacking is some(stretch) {
       if stretch.first == reference
           and edit stretches.last() is some(open)
           and previous == open.last {
@@ -67,7 +112,21 @@ fn survey_side(ranks: Ranks, need: Need, side: Side, percent: Percent) -> SideSu
       }
     }
 
-    least_percent = wider(least_percent, leg.least_percent())
+    proof adding_a_stretch(
+      ranks.table,
+      need,
+      side,
+      percent,
+      before,
+      stretches,
+      previous,
+      reference,
+      leg.last_price(),
+      lacking,
+    )
+    for_leg = leg.least_percent()
+    proof widening_for_a_leg(ranks.table, need, side, leg, previous, least_percent, for_leg)
+    least_percent = wider(least_percent, for_leg)
     last = leg.references.last()
     if last == need.last { return SideSurvey { stretches, least_percent } }
     previous = last
@@ -122,6 +181,49 @@ spec fn room_under(table: TickTable, side: Side, reach: Int, reference: Int, end
 }
 
 pub spec fn Stretch.has(self, reference: Int) -> Bool { @first <= reference <= @last }
+
+// Up to `high`, a reference that counts is in one of the stretches exactly when it lacks room.
+pub spec fn Need.lacks_room_in(
+  self,
+  table: TickTable,
+  side: Side,
+  percent: Percent,
+  stretches: [Stretch],
+  high: Int,
+) -> Bool {
+  every reference in @first..=high {
+    if @counts(table, reference) {
+      @has_room(table, side, percent.units, reference)
+        != any stretch in stretches { stretch.has(reference) }
+    }
+  }
+}
+
+// Each stretch starts and ends on a reference that counts. They rise, and no two are neighbors.
+pub spec fn Need.are_whole(self, table: TickTable, stretches: [Stretch]) -> Bool {
+  (every stretch in stretches {
+    stretch.first <= stretch.last and @counts(table, stretch.first) and @counts(table, stretch.last)
+  })
+    and every i in 1..stretches.size {
+      any between in stretches[i - 1].last + 1..stretches[i].first { @counts(table, between) }
+    }
+}
+
+// Of the percentages that a survey accepts, just those from the least on give room everywhere.
+pub spec fn Need.has_least(self, table: TickTable, side: Side, least: Percent?) -> Bool {
+  (if least is some(percent) { percent > 0 and @accepts(side, percent.units) })
+    and every units in 0..=Int.max_value() {
+      if @accepts(side, units) {
+        @has_room_between(table, side, units, @first, @last)
+          == (least is some(percent) and percent.units <= units)
+      }
+    }
+}
+
+// The collar's top fits an Int.
+pub spec fn Need.accepts(self, side: Side, units: Int) -> Bool {
+  side is :below or @last * (1_000_000 + units) < (Int.max_value() + 1) * 1_000_000
+}
 
 pub spec fn Need.has_room_between(
   self,

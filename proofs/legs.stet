@@ -18,7 +18,7 @@ spec fn Leg.reaches_at_both_ends(self, units: Int) -> Bool {
   @reaches(units, 0) and @reaches(units, @references.steps)
 }
 
-spec fn Leg.last(self) -> Int { @references.price(@references.steps) }
+spec fn Leg.last_price(self) -> Int { @references.price(@references.steps) }
 
 spec fn Leg.has_right_target(self, table: TickTable, need: Need, side: Side, step: Int) -> Bool {
   if @reach is some(reach) {
@@ -31,7 +31,7 @@ spec fn Leg.has_right_target(self, table: TickTable, need: Need, side: Side, ste
 spec fn Leg.is_right(self, table: TickTable, need: Need, side: Side) -> Bool {
   @is_in_range()
     and need.counts(table, @references.first)
-    and @last() <= need.last
+    and @last_price() <= need.last
     and (@references.steps == 0
       or @references.is_ranked_from(table, rank_of(table, @references.first)))
     and every step in 0..=@references.steps { @has_right_target(table, need, side, step) }
@@ -89,14 +89,14 @@ proof fn a_leg_misses_no_reference(
   reference: Int,
 ) {
   require leg.is_right(table, need, side), need.counts(table, reference)
-  require leg.references.first <= reference <= leg.last()
+  require leg.references.first <= reference <= leg.last_price()
   claim leg.references.has(reference)
 
   spec run = leg.references
-  if run.first < reference < leg.last() {
+  if run.first < reference < leg.last_price() {
     spec step = rank_of(table, reference) - rank_of(table, run.first)
     rank_grows(table, run.first, reference)
-    rank_grows(table, reference, leg.last())
+    rank_grows(table, reference, leg.last_price())
     prove has_rank(table, run.price(step), rank_of(table, reference))
     rank_grows(table, min(reference, run.price(step)), max(reference, run.price(step)))
     prove run.price(step) == reference
@@ -117,7 +117,7 @@ proof fn a_step_has_room_if_it_reaches(
 
   spec reference = leg.references.price(step)
 
-  claim leg.references.first <= reference <= leg.last() and need.counts(table, reference)
+  claim leg.references.first <= reference <= leg.last_price() and need.counts(table, reference)
   claim need.has_room(table, side, units, reference) == leg.reaches(units, step)
 
   prove leg.has_right_target(table, need, side, step)
@@ -144,14 +144,14 @@ proof fn the_ends_are_the_worst(leg: Leg, units: Int, step: Int) {
 
 proof fn room_along_a_leg(table: TickTable, need: Need, side: Side, leg: Leg, units: Int) {
   require leg.is_right(table, need, side), units >= 0
-  claim need.counts(table, leg.last())
+  claim need.counts(table, leg.last_price())
   claim leg.reaches_at_both_ends(units)
-    == need.has_room_between(table, side, units, leg.references.first, leg.last())
+    == need.has_room_between(table, side, units, leg.references.first, leg.last_price())
 
   a_step_has_room_if_it_reaches(table, need, side, leg, units, 0)
   a_step_has_room_if_it_reaches(table, need, side, leg, units, leg.references.steps)
   if leg.reaches_at_both_ends(units) {
-    prove every reference in leg.references.first..=leg.last() {
+    prove every reference in leg.references.first..=leg.last_price() {
       if need.counts(table, reference) { need.has_room(table, side, units, reference) }
     } by {
       a_leg_misses_no_reference(table, need, side, leg, reference)
@@ -183,12 +183,12 @@ proof fn lacking_along_a_leg(
 
   claim if lacking is some(stretch) {
     run.first <= stretch.first
-      and stretch.last <= leg.last()
+      and stretch.last <= leg.last_price()
       and need.counts(table, stretch.first)
       and need.counts(table, stretch.last)
   }
 
-  claim every reference in run.first..=leg.last() {
+  claim every reference in run.first..=leg.last_price() {
     if need.counts(table, reference) {
       need.has_room(table, side, units, reference)
         != (lacking is some(stretch) and stretch.has(reference))
@@ -198,7 +198,7 @@ proof fn lacking_along_a_leg(
   }
 
   prove every step in 0..=run.steps {
-    run.first <= run.price(step) <= leg.last()
+    run.first <= run.price(step) <= leg.last_price()
       and need.counts(table, run.price(step))
       and need.has_room(table, side, units, run.price(step)) == leg.reaches(units, step)
   } by {
