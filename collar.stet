@@ -1,6 +1,6 @@
 // Collars around a reference price, rounded inward to a table's valid ticks.
 
-part survey, legs, proofs/room, proofs/legs, proofs/survey
+part survey, legs, proofs/room, proofs/legs, proofs/survey, proofs/between
 
 import ./ranks { Ranks, Run, has_rank, rank_grows, rank_of }
 import ./ticks { Prices, TableFault, TickTable }

@@ -1,9 +1,9 @@
 // Laws that take several calls to state, proved for the code that a venue runs.
 
-part proofs/fields, proofs/left_out, proofs/venue
+part proofs/fields, proofs/left_out, proofs/needs, proofs/venue
 
 import time { Date, TimeOfDay, YearMonth }
-import ./auctionsheet { Band, Checked, Collar, TickTable, check }
+import ./auctionsheet { Band, Checked, Collar, Need, Side, StatedNeed, TickTable, check }
 import ./collar { Percent }
 import ./ranges { Amount, Range }
 

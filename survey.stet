@@ -46,6 +46,11 @@ pub fn Collar.survey(self, table: TickTable, need: Need) -> Survey fails SurveyE
       and need.has_least(table, :above, result.above.least_percent)
   }
 
+  // The references that don't count can't be any worse off than those that do.
+  claim if succeeds {
+    (result.below.stretches.is_empty() and result.above.stretches.is_empty()) == @meets(table, need)
+  }
+
   claim if not table.is_well_formed() {
     fails :bad_table(_)
   } else if @below < 0 or @above < 0 {
@@ -73,6 +78,7 @@ pub fn Collar.survey(self, table: TickTable, need: Need) -> Survey fails SurveyE
 
   below = survey_side(ranks, need, :below, @below)
   proof no_narrower_one_would_do(table, need, :below, below.least_percent)
+  proof no_stretches_means_met(self, table, need, below.stretches, above.stretches)
   Survey { below, above }
 }
 
@@ -178,6 +184,14 @@ spec fn room_under(table: TickTable, side: Side, reach: Int, reference: Int, end
   if end <= 0 { return 0 }
   is_room = table.allows(end - 1) and 0 < side.distance(reference, end - 1) * 1_000_000 <= reach
   room_under(table, side, reach, reference, end - 1) + Int(is_room)
+}
+
+// There's room on both sides of every price in the span, whether or not it's on a tick.
+pub spec fn Collar.meets(self, table: TickTable, need: Need) -> Bool {
+  every reference in need.first..=need.last {
+    need.has_room(table, :below, @below.units, reference)
+      and need.has_room(table, :above, @above.units, reference)
+  }
 }
 
 pub spec fn Stretch.has(self, reference: Int) -> Bool { @first <= reference <= @last }

@@ -82,12 +82,9 @@ internal fn problems_in(settings: any Checked) -> List<Problem> { Place {}.check
 // A value of any kind may stand for a table or state needs, so those are checked from here and not
 // by each kind's visit.
 fn Place.check(self, value: any Checked) -> List<Problem> {
-  var problems = @check_settings(value)
-  for stated in value.needs() {
-    problems.append(@field(stated.name, none).check_need(stated))
-  }
-
-  problems
+  problems = @check_settings(value)
+  needs = value.needs()
+  if needs.is_empty() { problems } else { problems + @check_needs(needs) }
 }
 
 fn Place.check_settings(self, value: any Checked) -> List<Problem> {
@@ -211,13 +208,35 @@ fn Place.check_left_out(self) -> List<Problem> {
   broken.map(range => @problem(:left_out(range)))
 }
 
+fn Place.check_needs(self, needs: [StatedNeed]) -> List<Problem> {
+  claim result.is_empty() == every stated in needs { stated.is_met() }
+
+  var problems = List<Problem>()
+  for stated in needs {
+    problems.append(@field(stated.name, none).check_need(stated))
+  }
+
+  problems
+}
+
 fn Place.check_need(self, stated: StatedNeed) -> List<Problem> {
+  claim result.is_empty() == stated.is_met()
+
   survey = stated.collar.survey(stated.table, stated.need) catch error {
     return [@problem(:survey_refused(error))]
   }
 
   @field("below", none).check_room(survey.below, stated.need)
     + @field("above", none).check_room(survey.above, stated.need)
+}
+
+pub spec fn StatedNeed.is_met(self) -> Bool {
+  @table.is_well_formed()
+    and @collar.below >= 0
+    and @collar.above >= 0
+    and @need.is_sound()
+    and not @collar.contains(@need.last, Int.max_value() + 1)
+    and @collar.meets(@table, @need)
 }
 
 fn Place.check_room(self, side: SideSurvey, need: Need) -> List<Problem> {
