@@ -180,7 +180,13 @@ pub spec fn Need.has_room(self, table: TickTable, side: Side, units: Int, refere
 
 // Counts the valid prices under `end` that are on this side, and within reach. That's in
 // millionths.
-spec fn room_under(table: TickTable, side: Side, reach: Int, reference: Int, end: Int) -> Int {
+internal spec fn room_under(
+  table: TickTable,
+  side: Side,
+  reach: Int,
+  reference: Int,
+  end: Int,
+) -> Int {
   if end <= 0 { return 0 }
   is_room = table.allows(end - 1) and 0 < side.distance(reference, end - 1) * 1_000_000 <= reach
   room_under(table, side, reach, reference, end - 1) + Int(is_room)
