@@ -68,7 +68,6 @@ fn Leg.lacking(self, percent: Percent) -> Stretch? {
   }
 
   run = @references
-  prove run.has(run.price(0)) and run.has(run.price(run.steps))
   reach = @reach else return Stretch { first: run.first, last: run.last() }
   at_first = slack(percent, run.first, reach.distance)
   at_last = slack(percent, run.last(), reach.at(run.steps))

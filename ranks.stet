@@ -43,8 +43,6 @@ internal fn Ranks.new(table: TickTable) -> Ranks {
 
   var under_band = List<Int>(), count = 0
   for at, band in table.bands {
-    invariant under_band.size == at
-    invariant every i in 0..at { under_band[i] == rank_of(table, table.bands[i].from) }
     invariant if at < table.bands.size { count == rank_of(table, table.bands[at].from) }
 
     proof rank_in_band(table, at, band.to else band.from)

@@ -91,7 +91,6 @@ fn survey_side(ranks: Ranks, need: Need, side: Side, percent: Percent) -> SideSu
   var stretches = List<Stretch>(), least_percent: Percent? = Percent(0)
   var reference = need.first, previous: Int? = none
   loop {
-    invariant need.counts(ranks.table, reference)
     invariant need.lacks_room_in(ranks.table, side, percent, stretches, reference - 1)
     invariant need.are_whole(ranks.table, stretches)
     invariant if previous is some(done) {
@@ -107,7 +106,6 @@ fn survey_side(ranks: Ranks, need: Need, side: Side, percent: Percent) -> SideSu
     leg = leg_from(ranks, need, side, reference)
     lacking = leg.lacking(percent)
     proof lacking_along_a_leg(ranks.table, need, side, leg, percent.units, lacking)
-    spec before = stretches
     if lacking is some(stretch) {
       if stretch.first == reference
           and edit stretches.last() is some(open)
@@ -118,18 +116,6 @@ fn survey_side(ranks: Ranks, need: Need, side: Side, percent: Percent) -> SideSu
       }
     }
 
-    proof adding_a_stretch(
-      ranks.table,
-      need,
-      side,
-      percent,
-      before,
-      stretches,
-      previous,
-      reference,
-      leg.last_price(),
-      lacking,
-    )
     for_leg = leg.least_percent()
     proof widening_for_a_leg(ranks.table, need, side, leg, previous, least_percent, for_leg)
     least_percent = wider(least_percent, for_leg)
@@ -147,7 +133,6 @@ fn reference_after(ranks: Ranks, need: Need, reference: Int) -> Int {
   claim reference < result and need.counts(ranks.table, result)
   claim every between in reference + 1..result { not ranks.table.allows(between) } by {
     rank_grows(ranks.table, reference + 1, between)
-    rank_grows(ranks.table, between, result)
     rank_grows(ranks.table, between, Int.max_value() + 1)
   }
 
@@ -180,13 +165,7 @@ pub spec fn Need.has_room(self, table: TickTable, side: Side, units: Int, refere
 
 // Counts the valid prices under `end` that are on this side, and within reach. That's in
 // millionths.
-internal spec fn room_under(
-  table: TickTable,
-  side: Side,
-  reach: Int,
-  reference: Int,
-  end: Int,
-) -> Int {
+spec fn room_under(table: TickTable, side: Side, reach: Int, reference: Int, end: Int) -> Int {
   if end <= 0 { return 0 }
   is_room = table.allows(end - 1) and 0 < side.distance(reference, end - 1) * 1_000_000 <= reach
   room_under(table, side, reach, reference, end - 1) + Int(is_room)

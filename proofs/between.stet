@@ -14,6 +14,8 @@ proof fn room_below_everywhere(table: TickTable, need: Need, units: Int, referen
     room_below_everywhere(table, need, units, reference + 1)
     room_is_within_reach(table, need, :below, units, reference)
     room_is_within_reach(table, need, :below, units, reference + 1)
+
+    // The next price's collar stops no lower, unless both reach zero.
     spec low = reference - reference * units / 1_000_000
     spec next_low = reference + 1 - (reference + 1) * units / 1_000_000
     prove low <= next_low or low <= 0
@@ -31,6 +33,8 @@ proof fn room_above_everywhere(table: TickTable, need: Need, units: Int, referen
     room_above_everywhere(table, need, units, reference - 1)
     room_is_within_reach(table, need, :above, units, reference)
     room_is_within_reach(table, need, :above, units, reference - 1)
+
+    // The previous price's collar stops no higher.
     spec high = reference + reference * units / 1_000_000
     spec previous_high = reference - 1 + (reference - 1) * units / 1_000_000
     rank_grows(table, min(previous_high, Int.max_value()) + 1, min(high, Int.max_value()) + 1)
@@ -51,6 +55,7 @@ proof fn no_stretches_means_met(
     need.are_whole(table, above)
   claim (below.size == 0 and above.size == 0) == collar.meets(table, need)
 
+  // A stretch starts on a reference that lacks room. With none, all of those that count have it.
   if below.size > 0 {
     prove not need.has_room(table, :below, collar.below.units, below[0].first)
   } else if above.size > 0 {

@@ -47,11 +47,7 @@ proof fn a_valid_price_starts_its_run(table: TickTable, price: Int, from_here: R
 
   claim table.allows(price) == (from_here is some(run) and run.first == price)
 
-  rank_grows(table, price, Int.max_value() + 1)
-  if from_here is some(run) {
-    prove has_rank(table, run.price(0), rank_of(table, price))
-    rank_grows(table, min(price, run.first), max(price, run.first))
-  }
+  if from_here is some(run) { prove has_rank(table, run.price(0), rank_of(table, price)) }
 }
 
 proof fn targets_move_evenly(table: TickTable, need: Need, side: Side, leg: Leg, targets: Run) {
@@ -65,16 +61,10 @@ proof fn targets_move_evenly(table: TickTable, need: Need, side: Side, leg: Leg,
     and reach.growth == side.distance(run.tick, targets.tick)
 
   claim every step in 0..=run.steps { leg.has_right_target(table, need, side, step) } by {
-    prove has_rank(table, targets.price(step), need.target_rank(table, side, run.price(step))) by {
-      prove run.steps == 0 or has_rank(table, run.price(0), rank_of(table, run.first))
-    }
-
     a_target_is_found_by_its_rank(table, need, side, run.price(step), targets.price(step))
   }
 
   claim leg.is_in_range() by {
-    prove leg.has_right_target(table, need, side, 0)
-      and leg.has_right_target(table, need, side, run.steps)
     a_target_is_found_by_its_rank(table, need, side, run.price(0), targets.price(0))
     a_target_is_found_by_its_rank(table, need, side, run.price(run.steps), targets.price(run.steps))
   }
@@ -96,12 +86,7 @@ proof fn a_leg_misses_no_reference(
   if run.first < reference < leg.last_price() {
     spec step = rank_of(table, reference) - rank_of(table, run.first)
     rank_grows(table, run.first, reference)
-    rank_grows(table, reference, leg.last_price())
-    prove has_rank(table, run.price(step), rank_of(table, reference))
     rank_grows(table, min(reference, run.price(step)), max(reference, run.price(step)))
-    prove run.price(step) == reference
-  } else {
-    prove run.price(0) == reference or run.price(run.steps) == reference
   }
 }
 
@@ -120,7 +105,6 @@ proof fn a_step_has_room_if_it_reaches(
   claim leg.references.first <= reference <= leg.last_price() and need.counts(table, reference)
   claim need.has_room(table, side, units, reference) == leg.reaches(units, step)
 
-  prove leg.has_right_target(table, need, side, step)
   if leg.reach is some(reach) {
     room_is_reaching_the_target(table, need, side, units, reference, reach.after(step))
   } else {

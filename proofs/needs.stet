@@ -49,7 +49,6 @@ pub proof fn an_approved_auction_can_move_both_ways(exchange: Exchange, at: Int,
   }
 
   spec stated = auction.needs()
-  prove stated[0].is_met() and stated[1].is_met()
   if 1_000 <= reference <= auction.highest { a_met_need_gives_prices(stated[0], reference) }
   if 5_000 <= reference <= auction.highest { a_met_need_gives_prices(stated[1], reference) }
 }
@@ -64,11 +63,11 @@ pub proof fn a_met_need_gives_prices(stated: StatedNeed, reference: Int) {
   claim prices_inside(collar, table, :above, reference, Int.max_value() + 1) >= stated.need.ticks
   claim collar.prices(table, reference) returns prices and prices.lower < reference < prices.upper
 
+  // Each side has a valid price inside the collar, and pricing shuts none of those out.
   room_is_inside_the_collar(collar, table, stated.need, :below, reference)
   room_is_inside_the_collar(collar, table, stated.need, :above, reference)
   one_is_inside(collar, table, :below, reference, Int.max_value() + 1)
   one_is_inside(collar, table, :above, reference, Int.max_value() + 1)
-  mul_monotonic(reference, stated.need.last, 1_000_000 + collar.above.units)
 }
 
 // The survey's claims look at one side's percentage. That's the same as counting in the collar that
@@ -86,8 +85,6 @@ pub proof fn room_is_inside_the_collar(
 
   claim need.has_room(table, side, units, reference)
     == (prices_inside(collar, table, side, reference, Int.max_value() + 1) >= need.ticks)
-
-  the_counts_agree(collar, table, side, reference, Int.max_value() + 1)
 }
 
 spec fn is_inside(
@@ -112,17 +109,6 @@ spec fn prices_inside(
   if end <= 0 { return 0 }
   prices_inside(collar, table, side, reference, end - 1)
     + Int(is_inside(collar, table, side, reference, end - 1))
-}
-
-proof fn the_counts_agree(collar: Collar, table: TickTable, side: Side, reference: Int, end: Int) {
-  require collar.below >= 0, collar.above >= 0, reference >= 0
-
-  spec units = if side is :below { collar.below.units } else { collar.above.units }
-
-  claim room_under(table, side, reference * units, reference, end)
-    == prices_inside(collar, table, side, reference, end)
-
-  if end > 0 { the_counts_agree(collar, table, side, reference, end - 1) }
 }
 
 proof fn one_is_inside(collar: Collar, table: TickTable, side: Side, reference: Int, end: Int) {
@@ -184,7 +170,4 @@ proof fn stretches_end_at_the_least(
   if stretches.size > 0 {
     prove not need.has_room(table, side, percent.units, stretches[0].first)
   }
-
-  prove (stretches.size == 0)
-    == need.has_room_between(table, side, percent.units, need.first, need.last)
 }

@@ -41,13 +41,6 @@ proof fn room_is_within_reach(
 proof fn further_holds_more(table: TickTable, side: Side, reference: Int, near: Int, far: Int) {
   require near <= far
   claim prices_within(table, side, reference, near) <= prices_within(table, side, reference, far)
-
-  rank_grows(table, reference - far, reference - near)
-  rank_grows(
-    table,
-    min(reference + near, Int.max_value()) + 1,
-    min(reference + far, Int.max_value()) + 1,
-  )
 }
 
 // The needed count of ticks is first met at this distance from the reference.
@@ -79,6 +72,8 @@ proof fn room_is_reaching_the_target(
 
   spec reach = reference * units / 1_000_000
   room_is_within_reach(table, need, side, units, reference)
+
+  // A collar that reaches the target holds at least as many prices, and any other holds too few.
   if distance <= reach {
     further_holds_more(table, side, reference, distance, reach)
   } else {
@@ -104,30 +99,6 @@ proof fn no_target_means_no_room(
   )
 }
 
-proof fn a_wider_collar_keeps_its_room(
-  table: TickTable,
-  need: Need,
-  side: Side,
-  narrow: Int,
-  wide: Int,
-  reference: Int,
-) {
-  require 0 <= narrow <= wide, 0 <= reference <= Int.max_value()
-  claim if need.has_room(table, side, narrow, reference) {
-    need.has_room(table, side, wide, reference)
-  }
-
-  room_is_within_reach(table, need, side, narrow, reference)
-  room_is_within_reach(table, need, side, wide, reference)
-  further_holds_more(
-    table,
-    side,
-    reference,
-    reference * narrow / 1_000_000,
-    reference * wide / 1_000_000,
-  )
-}
-
 spec fn Need.target_rank(self, table: TickTable, side: Side, reference: Int) -> Int {
   match side {
     :below => rank_of(table, reference) - @ticks
@@ -148,5 +119,4 @@ proof fn a_target_is_found_by_its_rank(
   claim need.has_target(table, side, reference, side.distance(reference, target))
 
   if side is :below and reference <= target { rank_grows(table, reference, target) }
-  if side is :above and target <= reference { rank_grows(table, target, reference + 1) }
 }

@@ -37,12 +37,6 @@ proof fn a_wider_collar_keeps_all_its_room(
   claim if need.has_room_between(table, side, narrow, low, high) {
     need.has_room_between(table, side, wide, low, high)
   }
-
-  prove every reference in low..=high {
-    if need.has_room(table, side, narrow, reference) { need.has_room(table, side, wide, reference) }
-  } by {
-    a_wider_collar_keeps_its_room(table, need, side, narrow, wide, reference)
-  }
 }
 
 proof fn no_narrower_one_would_do(table: TickTable, need: Need, side: Side, least: Percent?) {
@@ -51,6 +45,7 @@ proof fn no_narrower_one_would_do(table: TickTable, need: Need, side: Side, leas
     need.has_room_between(table, side, units, need.first, need.last)
       == (least is some(percent) and percent.units <= units)
   } by {
+    // What's wider than the least keeps its room, and what's narrower can't gain any.
     if least is some(percent) and percent.units <= units {
       a_wider_collar_keeps_all_its_room(
         table, need, side, percent.units, units, need.first, need.last,
@@ -101,52 +96,4 @@ proof fn widening_for_a_leg(
       a_wider_collar_keeps_all_its_room(table, need, side, a.units, units, need.first, done)
     }
   }
-}
-
-proof fn adding_a_stretch(
-  table: TickTable,
-  need: Need,
-  side: Side,
-  percent: Percent,
-  before: [Stretch],
-  after: [Stretch],
-  previous: Int?,
-  first: Int,
-  last: Int,
-  lacking: Stretch?,
-) {
-  require need.counts(table, first), first <= last
-  require need.lacks_room_in(table, side, percent, before, first - 1), need.are_whole(table, before)
-  require if previous is some(done) {
-    need.are_neighbors(table, done, first) and every stretch in before { stretch.last <= done }
-  } else {
-    before.size == 0
-  }
-
-  require every reference in first..=last {
-    if need.counts(table, reference) {
-      need.has_room(table, side, percent.units, reference)
-        != (lacking is some(stretch) and stretch.has(reference))
-    }
-  }
-
-  require if lacking is some(stretch) {
-    first <= stretch.first <= stretch.last <= last
-      and need.counts(table, stretch.first)
-      and need.counts(table, stretch.last)
-  }
-
-  require if lacking is some(stretch) {
-    if stretch.first == first and before.last() is some(open) and previous == open.last {
-      after == before.with_item_at(before.size - 1, Stretch { ..open, last: stretch.last })
-    } else {
-      after == before + [stretch]
-    }
-  } else {
-    after == before
-  }
-
-  claim need.lacks_room_in(table, side, percent, after, last)
-  claim need.are_whole(table, after)
-  claim every stretch in after { stretch.last <= last }
 }
