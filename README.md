@@ -118,6 +118,12 @@ For every table, collar and reference price:
 - No valid price inside the unrounded collar is left outside the reported ones.
 - `prices` refuses just the bad input that's listed above. On any other, it fails with `:no_valid_tick` exactly when no valid tick fits.
 
+For every table, collar and need:
+- A reference that counts is in a stretch exactly when it lacks room on that side. Stretches rise, start and end on references that count, and are never neighbors.
+- With the least percentage, that side has no stretch, and with any less it has one. There's none exactly when no percentage that a survey accepts would do.
+- `survey` refuses just the bad input that's listed above, in that order. It always ends, and never overflows.
+- A survey has no stretches exactly when every whole price in the span, on a tick or not, has room on both sides. At each of those, `prices` then gives a lower price below it and an upper price above it.
+
 For every range and value:
 - An integer, a `Percent` or a Duration is inside a range of its own type exactly when it's between the ends.
 - A range with `or_left_out` gives the same verdict on a value as it does without.
@@ -128,6 +134,8 @@ For every range and value:
 For every value of the sample records in proofs/, whose rules are written out by hand:
 - `check` passes a venue exactly when each setting is in range, none is left out under a range, and each table is well formed. That record nests lists, a Map, a Set, an optional, a variant, a distinct type, tables and collars.
 - A segment that passes gives prices or `:no_valid_tick`, for any reference from zero to half of the largest Int.
+- A record with nothing else to check passes exactly when, for each need that it states, the survey isn't refused and the whole span has room.
+- If a list of auctions passes, each with an opening and a closing need, then both collars give prices on both sides of every reference in their spans.
 - A list, a slice, an array of five, a Set or a Map passes exactly when each record in it is in range, a Map's keys included. A range on a Map covers just its values.
 - An absent optional or a case that holds nothing doesn't pass under a lower end, an upper end or both. Under both, that goes for each item of a list, a slice, an array of five or a Set, and each value of a Map. A list of sessions passes only if each has its collar and both of its extension limits.
 - It passes under `or_left_out`, unless a range inside or outside that one refuses it. It also passes under `Range.unlimited()`, and where the only range is inside the absent record, on another case or in a `where`. A `Band`'s open end passes too.
@@ -136,16 +144,20 @@ For every value of the sample records in proofs/, whose rules are written out by
 - A record, a variant, a distinct or refined type or a Decimal that gives a `tick_table` is checked as that table. A `Band` kept in a record passes only if it's in the table that's given, and that's well formed.
 - An Int, a Size or a Duration with no range doesn't pass. Nor does a Text, a Bool, a Char, a choice of names, a Moment, a date or a time of day under a range of numbers.
 
-**Where the proofs stop.** Going through a record's fields, a variant's cases and a list's items is proved for those samples, and not for your own types, though the same code walks them. To prove it for yours, write a claim like those in proofs/venue.stet. The proofs are about the calls that return. They take your `tick_table` at its word, and don't see a field that you skip.
+**Where the proofs stop.** Going through a record's fields, a variant's cases and a list's items is proved for those samples, and not for your own types, though the same code walks them. To prove it for yours, write a claim like those in proofs/venue.stet. The proofs are about the calls that return. They take your `tick_table` and your `needs` at their word, and don't see a field that you skip.
 
 ## What's only tested
 - Floats. The comparison is proved, but not that it uses the float nearest to each bound, or that an F32 is read as it prints. Those two steps panic if a number's own text doesn't parse.
 - Decimals with other numbers of places than 0, 4 and 18.
 - A slice or an array of `Band`s, and one table inside another.
 - A setting that's left out more deeply than in the samples, inside a Box or a distinct type, or in a Map's key.
+- Needs that are stated by another kind of type than a record, or anywhere but at the top of a sheet or in a list.
+- How long a survey takes. test/needs.sh times 100,000 bands, with a huge span and a huge count.
 - Records that contain themselves, private and skipped fields, and which `where` conditions count as a range.
-- What a report says: its paths, its messages and their order, and which faults a bad table is said to have.
+- What a report says: its paths, its messages, their numbers and their order, and which faults a bad table is said to have.
 - That a field which the walk can't read stops the build. test/venue.sh tries that from another project, and runs a million bands.
 
 ## Limits
 Time and memory grow with the square of a record's depth. A thousand levels take milliseconds, but ten thousand take a second, so limit the depth when you read a record that contains itself from a file.
+
+A survey's time depends on the number of bands, and not on the span's width or the count. 100,000 bands take about a fifth of a second, for each need.
