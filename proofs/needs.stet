@@ -170,4 +170,8 @@ proof fn stretches_end_at_the_least(
   if stretches.size > 0 {
     prove not need.has_room(table, side, percent.units, stretches[0].first)
   }
+
+  // The least percentage is stated in terms of room, so this links it to the stretches.
+  prove (stretches.size == 0)
+    == need.has_room_between(table, side, percent.units, need.first, need.last)
 }
