@@ -99,7 +99,7 @@ Segment is Checked {
   opening as Range.at_most(20)
   closing as Range.at_most(20)
 
-  fn needs(self) -> List<StatedNeed> {
+  fn needs(self) -> List<StatedNeed>? {
     need = Need { first: 5_000, last: 50_000, ticks: 1 }
     [
       StatedNeed { name: "opening", collar: @opening, table: @ticks, need: Need { ..need, ticks: 2 } },

@@ -53,7 +53,8 @@ pub trait Checked reads {
   tick_table(self) -> TickTable? uses nothing { none }
 
   // The room that the type's collars have to leave. A collar is only surveyed if it's stated here.
-  needs(self) -> List<StatedNeed> uses nothing { [] }
+  // It's optional since dropping an empty list for each value would slow every walk.
+  needs(self) -> List<StatedNeed>? uses nothing { none }
 
   // A list of Bands is a tick table, even if it's empty.
   internal const is_band: Bool = false
@@ -83,8 +84,8 @@ internal fn problems_in(settings: any Checked) -> List<Problem> { Place {}.check
 // by each kind's visit.
 fn Place.check(self, value: any Checked) -> List<Problem> {
   problems = @check_settings(value)
-  needs = value.needs()
-  if needs.is_empty() { problems } else { problems + @check_needs(needs) }
+  needs = value.needs() else return problems
+  problems + @check_needs(needs)
 }
 
 fn Place.check_settings(self, value: any Checked) -> List<Problem> {

@@ -14,7 +14,7 @@ data Settings { name: Text, ticks: TickTable, collar: Collar, extensions: Extens
 Settings is Checked {
   collar as Range.between(Percent(0.1), Percent(20))
 
-  fn needs(self) -> List<StatedNeed> {
+  fn needs(self) -> List<StatedNeed>? {
     need = Need { first: 500, last: 50_000, ticks: 1 }
     [StatedNeed { name: "auction", collar: @collar, table: @ticks, need }]
   }

@@ -8,7 +8,7 @@ pub data Stating { stated: List<StatedNeed> }
 Stating is Checked {
   skip stated
 
-  fn needs(self) -> List<StatedNeed> { @stated }
+  fn needs(self) -> List<StatedNeed>? { @stated }
 }
 
 pub proof fn a_sheet_passes_just_when_its_needs_are_met(sheet: Stating) {
@@ -19,7 +19,7 @@ pub data Auction { ticks: TickTable, opening: Collar, closing: Collar, highest: 
 pub data Exchange { auctions: List<Auction> }
 
 Auction is Checked {
-  fn needs(self) -> List<StatedNeed> {
+  fn needs(self) -> List<StatedNeed>? {
     opening = Need { first: 1_000, last: @highest, ticks: 2 }
     closing = Need { first: 5_000, last: @highest, ticks: 1 }
     [
@@ -48,7 +48,7 @@ pub proof fn an_approved_auction_can_move_both_ways(exchange: Exchange, at: Int,
       and prices.lower < reference < prices.upper
   }
 
-  spec stated = auction.needs()
+  spec stated = auction.needs() else []
   if 1_000 <= reference <= auction.highest { a_met_need_gives_prices(stated[0], reference) }
   if 5_000 <= reference <= auction.highest { a_met_need_gives_prices(stated[1], reference) }
 }

@@ -23,7 +23,7 @@ Settings is Checked {
   collar as Range.at_most(20)
   count as Range.unlimited()
 
-  fn needs(self) -> List<StatedNeed> {
+  fn needs(self) -> List<StatedNeed>? {
     need = Need { first: 1_000 * width, last: 99_000 * width, ticks: @count }
     [StatedNeed { name: "wide", collar: @collar, table: @ticks, need }]
   }

@@ -8,7 +8,7 @@ data Segment { ticks: TickTable = stepped, opening: Collar, closing: Collar, mos
 Segment is Checked {
   most_extensions as Range.between(0, 3)
 
-  fn needs(self) -> List<StatedNeed> {
+  fn needs(self) -> List<StatedNeed>? {
     opening = Need { first: 1_000, last: 50_000, ticks: 2 }
     closing = Need { first: 5_000, last: 50_000, ticks: 1 }
     [
@@ -57,7 +57,7 @@ data Penny { ladder: Ladder, collar: Collar }
 Penny is Checked {
   collar as Range.at_most(100)
 
-  fn needs(self) -> List<StatedNeed> {
+  fn needs(self) -> List<StatedNeed>? {
     need = Need { first: 0, last: 9, ticks: 1 }
     [StatedNeed { name: "penny", collar: @collar, table: @ladder.as_table(), need }]
   }
@@ -89,7 +89,7 @@ data Stating { stated: List<StatedNeed> }
 Stating is Checked {
   skip stated
 
-  fn needs(self) -> List<StatedNeed> { @stated }
+  fn needs(self) -> List<StatedNeed>? { @stated }
 }
 
 // This lacks room only below, and only at 1,005.
@@ -153,7 +153,7 @@ type Stricter = Stating where it.stated.size < 4
 type Tabled = Stating where it.stated.size < 3
 
 Stricter is Checked {
-  fn needs(self) -> List<StatedNeed> { [StatedNeed { ..tight, name: "extra" }] }
+  fn needs(self) -> List<StatedNeed>? { [StatedNeed { ..tight, name: "extra" }] }
 }
 
 Tabled is Checked {
@@ -168,7 +168,7 @@ test "a refined type with a line of its own keeps the needs of the type that it 
 type Phase = opening | closing
 
 Phase is Checked {
-  fn needs(self) -> List<StatedNeed> {
+  fn needs(self) -> List<StatedNeed>? {
     if self is :opening { [tight] } else { [] }
   }
 }
@@ -191,7 +191,7 @@ Tree is Checked {
 
   fn tick_table(self) -> TickTable? { @as_table() }
 
-  fn needs(self) -> List<StatedNeed> {
+  fn needs(self) -> List<StatedNeed>? {
     need = Need { first: 100 * @level, last: 1_000, ticks: 1 }
     [StatedNeed { name: "room", collar: around(1), table: @as_table(), need }]
   }
