@@ -1,7 +1,8 @@
 # Notes
 
 ## Open questions about the spec
-- "A need isn't a setting, so no range applies to its numbers. Fields are checked as usual." What if a venue keeps a `Need` in a field? For now that's a field like any other: its numbers need a range, and it's surveyed only if the record's `needs` states it. To exempt it, the venue writes `skip`. The other reading would ignore a range that the venue had declared, against rule 1.
+- "A lower price under the floor is raised to the floor, and an upper price over the ceiling is lowered to the ceiling." What if that limit isn't a valid price? Reporting it would break rule 3, so for now it's rounded inward: with a tick of 5, a floor of 9,801 gives 9,805. The other way to keep rule 3 would be to refuse such a limit.
+- What if the collar has valid prices, but none is within the day's limits, as when the floor is above the whole collar? Moving a price to the limit would break rule 3 or 4, so for now that fails with "no valid tick fits inside the collar", and gives no prices. Should it have words of its own, which mention the limits?
 
 ## Rules that must always hold
 1. A sheet never passes with a setting outside its declared range, however deep in the record that setting is. For a float, see its rule below.
@@ -16,6 +17,8 @@
 10. A reference that counts is in a stretch exactly when it lacks room on that side.
 11. With the least percentage, that side has no stretch. With 0.0001 less, it has one.
 12. A survey's time doesn't grow with the span's width or the count, and a table of 100,000 bands takes under a second.
+13. `limited_prices` never reports a price under the day's floor or over its ceiling. Rules 3 to 6 hold for it too, and it leaves out a valid price of the collar only if that's outside the limits.
+14. Where the day's limits are accepted and cut nothing off, `limited_prices` gives the same answer as `prices`.
 
 ## Other rules
 - Ticks count from zero: a band from 102 with a tick of 5 has the prices 105, 110 and so on, and not 102 or 107. A band that doesn't start on a multiple of its tick passes, even if it has no valid price at all.
@@ -25,7 +28,7 @@
 - Zero is a valid price, and none is negative. A collar that reaches 100% or more below its reference has a lower price of zero.
 - A reference price needn't be on a tick, or inside the table, and so may lie outside the reported prices.
 - A collar with a negative percentage doesn't pass, whatever its range allows.
-- A collar whose top doesn't fit an Int fails with `:too_large`, even if the table ends lower and so has a highest valid price.
+- A collar whose top doesn't fit an Int fails with `:too_large`, even if the table ends lower and so has a highest valid price, or the day has a ceiling.
 - `prices` doesn't know a collar's declared range. Only `check` tests that.
 - A number with no declared range doesn't pass. A venue that means to allow any value declares `Range.unlimited()`.
 - A range of the wrong kind is a problem, such as seconds on a count, a number on a Duration, or any limit on a Text, a Bool, a Char, a Moment, a date, a month, a time of day, a variant whose cases all hold nothing, or one such case. `or_left_out` doesn't make it suit them.
@@ -39,4 +42,5 @@
 - A value, or a setting that's left out, is reported once for each range that it breaks, the outermost first. A range whose ends are the wrong way round allows no value.
 - There's no least percentage if the one that's needed is too large for a `Percent`, even though the collar's top would fit an Int.
 - A variant or a distinct type may state needs, as a record does. A need in a skipped field isn't surveyed.
+- A `Need` that's kept in a field is a field like any other: its numbers need a range, and it's surveyed only if the record's `needs` states it.
 - Two needs may have the same name, and each is reported.
