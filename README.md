@@ -43,6 +43,7 @@ demo/main.stet is a longer example.
 | `check(settings)` | Lists every `Problem` in the record, each with a `path` and a `fault`. The settings pass if there are none. |
 | `ticks.faults()` | Lists what's wrong with one `TickTable`. |
 | `collar.prices(ticks, reference)` | Returns the `lower` and `upper` valid prices inside the collar, or fails with `:no_valid_tick`. Bad input fails with `:bad_table`, `:negative_percent`, `:negative_reference` or `:too_large` (the collar's top doesn't fit an Int). |
+| `collar.limited_prices(ticks, reference, limits)` | Returns the `lower` and `upper` valid prices inside both the collar and the day's limits, or fails with `:no_valid_tick`. It refuses all that `prices` does, with the same `CollarError`. A negative limit, or a floor above the ceiling, fails with the `LimitsError` `:bad_limits`, which comes after `:negative_reference` and before `:too_large`. |
 | `collar.survey(ticks, need)` | Returns, for `below` and `above`, the `stretches` of references that lack room and the `least_percent` that would leave none. Bad input fails with the first that applies of `:bad_table`, `:negative_percent`, `:bad_need` (the span is negative or backwards, or the count is under 1) and `:too_large` (at the span's end). |
 
 Prices are Ints, in the venue's smallest unit. A `Band` runs from `from` up to but not including `to`, and the last may leave `to` out. Its valid prices are the multiples of its `tick`. A `Percent` has four decimal places, and 2.5 means 2.5%.
@@ -110,6 +111,19 @@ Segment is Checked {
 ```
 
 Each stretch is a problem with the fault `:too_little_room`, such as "segments[1].closing.below: too little room at references 10050 to 24950 (ticks needed: 1, least percentage: 0.4976)". A survey that's refused is one problem, with `:survey_refused`. These follow the record's other problems, in the order of its needs, with below before above. No range applies to the numbers of a need that's stated.
+
+## The day's limits
+`DayLimits` has a `floor` and a `ceiling`, outside which nothing trades that day. Trading at a limit is allowed, and either may be absent. They're no part of a sheet, so `check` and surveys don't see them.
+
+```stet
+// With the settings at the top, and no limits, this would be 9,510 to 10,500.
+limits = auctionsheet.DayLimits { floor: 9_800, ceiling: 10_200 }
+limited = settings.collar.limited_prices(settings.ticks, 10_010, limits)
+Console.print("{limited.lower} to {limited.upper}")  // This prints "9800 to 10200".
+```
+
+- **A limit that's off a tick is rounded inward,** so a floor of 9,801 there gives 9,805.
+- **The reference price needn't be within the limits.** But if none of the collar's valid prices is, as with a floor of 11,000 there, the call fails with `:no_valid_tick`. That can happen even to a sheet whose needs are met.
 
 ## What's proved
 For every table, collar and reference price:

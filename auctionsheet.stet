@@ -19,6 +19,8 @@ pub type Prices = ticks.Prices
 pub type Percent = collar.Percent
 pub type Collar = collar.Collar
 pub type CollarError = collar.CollarError
+pub type DayLimits = collar.DayLimits
+pub type LimitsError = collar.LimitsError
 
 pub type Need = collar.Need
 pub type Survey = collar.Survey

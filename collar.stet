@@ -1,6 +1,6 @@
 // Collars around a reference price, rounded inward to a table's valid ticks.
 
-part survey, legs, proofs/room, proofs/legs, proofs/survey, proofs/between
+part limits, survey, legs, proofs/room, proofs/legs, proofs/survey, proofs/between
 
 import ./ranks { Ranks, Run, has_rank, rank_grows, rank_of }
 import ./ticks { Prices, TableFault, TickTable }
@@ -67,14 +67,18 @@ pub fn Collar.prices(self, table: TickTable, reference: Int) -> Prices fails Col
     fails :no_valid_tick
   }
 
-  faults = table.faults()
-  if not faults.is_empty() { fail :bad_table(faults) }
-  if @below < 0 or @above < 0 { fail :negative_percent }
-  if reference < 0 { fail :negative_reference }
+  @check_input(table, reference)
 
   low = lowest_whole_price(reference, @below)
   high = highest_whole_price(reference, @above) else fail :too_large
   table.round_inward(low, high) else fail :no_valid_tick
+}
+
+fn Collar.check_input(self, table: TickTable, reference: Int) fails CollarError {
+  faults = table.faults()
+  if not faults.is_empty() { fail :bad_table(faults) }
+  if @below < 0 or @above < 0 { fail :negative_percent }
+  if reference < 0 { fail :negative_reference }
 }
 
 fn lowest_whole_price(reference: Int, below: Percent) -> Int {
