@@ -1,4 +1,4 @@
-import auctionsheet { Band, Collar, DayLimits, Prices, TickTable }
+import auctionsheet { Band, Collar, DayLimits, Percent, Prices, TickTable }
 import ./helpers { around, stepped }
 
 // With no limits, this is 9,510 to 10,500.
@@ -106,4 +106,58 @@ test "the largest Int may be a limit and a price" {
   limits = DayLimits { floor: top, ceiling: each(none, some(top)) }
   expect Collar { below: 50, above: 0 }.limited_prices(every_unit, top, limits)
     == Prices { lower: top, upper: top }
+}
+
+type Width = Int where 1 <= it <= 40
+type Tick = Int where 1 <= it <= 25
+type Reference = Int where -2 <= it <= 300
+type Tenths = Int where -2 <= it <= 1_500
+type Limit = Int where -2 <= it <= 400
+
+// This follows the ticket: it takes what `prices` gives, and then moves each end in by one price at
+// a time.
+fn model(collar: Collar, table: TickTable, reference: Int, limits: DayLimits) -> Text {
+  is_bad = (limits.floor is some(floor) and floor < 0)
+    or (limits.ceiling is some(ceiling) and ceiling < 0)
+    or (limits.floor is some(floor) and limits.ceiling is some(ceiling) and floor > ceiling)
+  bad_limits = "the day's limits are negative or backwards"
+  prices = collar.prices(table, reference) catch e {
+    return if is_bad and e is :too_large | :no_valid_tick { bad_limits } else { "{e}" }
+  }
+
+  if is_bad { return bad_limits }
+  var lower = prices.lower, upper = prices.upper
+  while lower <= upper and not can_trade(table, limits, lower) { lower += 1 }
+  while lower <= upper and not can_trade(table, limits, upper) { upper -= 1 }
+  if lower <= upper { "{lower} to {upper}" } else { "no valid tick fits inside the collar" }
+}
+
+fn can_trade(table: TickTable, limits: DayLimits, price: Int) -> Bool {
+  if limits.floor is some(floor) and price < floor { return false }
+  if limits.ceiling is some(ceiling) and price > ceiling { return false }
+  band = table.bands.first_where(band => band.to is not some(end) or price < end) else return false
+  price % band.tick == 0
+}
+
+test "it agrees with stepping in from the prices that no limit cuts" (
+  steps: List<(Width, Tick)>,
+  last_tick: Tick,
+  reference: Reference,
+  below: Tenths,
+  above: Tenths,
+  floor: Limit,
+  ceiling: Limit,
+) {
+  var bands = List<Band>(), from = 0
+  for (width, tick) in steps {
+    bands.push(Band { from, to: from + width, tick })
+    from += width
+  }
+
+  bands.push(Band { from, to: each(none, some(from + 30)), tick: last_tick })
+
+  table = TickTable { bands }
+  collar = Collar { below: Percent.units(below * 1_000), above: Percent.units(above * 1_000) }
+  limits = DayLimits { floor: each(none, some(floor)), ceiling: each(none, some(ceiling)) }
+  expect answer(collar, table, reference, limits) == model(collar, table, reference, limits)
 }

@@ -1,0 +1,53 @@
+#!/bin/sh
+# Prices within the day's limits from a venue's own project, on a million bands in the built program.
+set -eu
+package=$PWD
+work=$(mktemp -d)
+trap 'rm -rf "$work"' EXIT
+cd "$work"
+stet new venue tool empty >/dev/null
+cd venue
+stet add "$package" venue/auctionsheet >/dev/null 2>&1
+
+cat >src/main.stet <<'END'
+import venue/auctionsheet { Band, Collar, DayLimits, TickTable }
+
+const collar = Collar { below: 100, above: 100 }
+
+// A venue's match over the failures of `prices` needs no arm for the limits.
+fn unlimited(ticks: TickTable) -> Text {
+  prices = collar.prices(ticks, 5_000_000) catch e {
+    return match e {
+      :bad_table(_) | :negative_percent | :negative_reference | :too_large => "bad input"
+      :no_valid_tick => "no prices"
+    }
+  }
+
+  "{prices.lower} to {prices.upper}"
+}
+
+fn limited(ticks: TickTable, limits: DayLimits) -> Text {
+  prices = collar.limited_prices(ticks, 5_000_000, limits) catch e { return "{e}" }
+  "{prices.lower} to {prices.upper}"
+}
+
+fn main() {
+  bands = List.filled_by(1_000_000, at => Band { from: at * 10, to: (at + 1) * 10, tick: 5 })
+  ticks = TickTable { bands }
+  Console.print(unlimited(ticks))
+  Console.print(limited(ticks, DayLimits {}))
+  Console.print(limited(ticks, DayLimits { floor: 1, ceiling: 9_999_994 }))
+  Console.print(limited(ticks, DayLimits { floor: 9_999_996 }))
+  Console.print(limited(ticks, DayLimits { floor: 2, ceiling: 1 }))
+}
+END
+stet prove
+stet build -o price
+./price >report
+diff - report <<END
+0 to 9999995
+0 to 9999995
+5 to 9999990
+no valid tick fits inside the collar
+the day's limits are negative or backwards
+END
