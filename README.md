@@ -132,6 +132,13 @@ For every table, collar and reference price:
 - No valid price inside the unrounded collar is left outside the reported ones.
 - `prices` refuses just the bad input that's listed above. On any other, it fails with `:no_valid_tick` exactly when no valid tick fits.
 
+With any day's limits as well:
+- `limited_prices` never reports a price under the floor or over the ceiling. Both prices are valid and inside the unrounded collar, and the lower never exceeds the upper.
+- No valid price inside both the collar and the limits is left outside the reported ones.
+- If the limits are accepted, it fails with the same case whenever `prices` fails. If they also cut nothing off, it gives the same prices.
+- When it gives prices, one that wasn't past its limit is unchanged, and one that was is that limit, if the limit is a valid price.
+- It refuses just the bad input that's listed above, in that order. On any other, it fails with `:no_valid_tick` exactly when no valid price is inside both the collar and the limits.
+
 For every table, collar and need:
 - A reference that counts is in a stretch exactly when it lacks room on that side. Stretches rise, start and end on references that count, and are never neighbors.
 - With the least percentage, that side has no stretch, and with any less it has one. There's none exactly when no percentage that a survey accepts would do.
@@ -169,6 +176,7 @@ For every value of the sample records in proofs/, whose rules are written out by
 - How long a survey takes. test/needs.sh times 100,000 bands, with a huge span and a huge count.
 - Records that contain themselves, private and skipped fields, and which `where` conditions count as a range.
 - What a report says: its paths, its messages, their numbers and their order, and which faults a bad table is said to have.
+- The words of a refusal.
 - That a field which the walk can't read stops the build. test/venue.sh tries that from another project, and runs a million bands.
 
 ## Limits

@@ -1,10 +1,10 @@
 // Laws that take several calls to state, proved for the code that a venue runs.
 
-part proofs/fields, proofs/left_out, proofs/needs, proofs/venue
+part proofs/fields, proofs/left_out, proofs/limits, proofs/needs, proofs/venue
 
 import time { Date, TimeOfDay, YearMonth }
 import ./auctionsheet { Band, Checked, Collar, Need, Side, StatedNeed, Stretch, TickTable, check }
-import ./collar { Percent }
+import ./collar { DayLimits, Percent }
 import ./ranges { Amount, Range }
 
 pub proof fn integers_are_compared_exactly(low: Int, high: Int, number: Int) {
