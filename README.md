@@ -136,39 +136,42 @@ With any day's limits as well:
 - `limited_prices` never reports a price under the floor or over the ceiling. Both prices are valid and inside the unrounded collar, and the lower never exceeds the upper.
 - No valid price inside both the collar and the limits is left outside the reported ones.
 - If the limits are accepted, it fails with the same case whenever `prices` fails. If they also cut nothing off, it gives the same prices.
-- When it gives prices, one that wasn't past its limit is unchanged, and one that was is that limit, if the limit is a valid price.
+- When it gives prices, a price that was within its limit is unchanged. A price that was past its limit becomes that limit, if the limit is a valid price.
 - It refuses just the bad input that's listed above, in that order. On any other, it fails with `:no_valid_tick` exactly when no valid price is inside both the collar and the limits.
 
 For every table, collar and need:
-- A reference that counts is in a stretch exactly when it lacks room on that side. Stretches rise, start and end on references that count, and are never neighbors.
-- With the least percentage, that side has no stretch, and with any less it has one. There's none exactly when no percentage that a survey accepts would do.
+- Each reference that a survey looks at is in a stretch exactly when it lacks room on that side. Stretches are listed lowest first, and start and end on such references. A reference with room lies between any two stretches.
+- With the least percentage, that side has no stretch, and with any less it has one. There's no least percentage exactly when every percentage would either leave a stretch or be too large.
 - `survey` refuses just the bad input that's listed above, in that order. It always ends, and never overflows.
-- A survey has no stretches exactly when every whole price in the span, on a tick or not, has room on both sides. At each of those, `prices` then gives a lower price below it and an upper price above it.
+- A survey has no stretches exactly when every whole price in the span, on a tick or not, has room on both sides. With any of those as the reference, `prices` then gives a lower price below it and an upper price above it.
 
 For every range and value:
 - An integer, a `Percent` or a Duration is inside a range of its own type exactly when it's between the ends.
 - A range with `or_left_out` gives the same verdict on a value as it does without.
-- A range of Ints lets a setting be left out only if it says `or_left_out`, and `Range.unlimited()` always does.
+- A range lets a setting be left out if it says `or_left_out`, or is `Range.unlimited()`. Any other range of Ints doesn't.
 - A Set passes exactly when each of its items does, and a Map when each of its keys and values does.
 - `check` passes a `TickTable` exactly when it's well formed, and each of its ticks is inside every range that covers it.
 
-For every value of the sample records in proofs/, whose rules are written out by hand:
-- `check` passes a venue exactly when each setting is in range, none is left out under a range, and each table is well formed. That record nests lists, a Map, a Set, an optional, a variant, a distinct type, tables and collars.
-- A segment that passes gives prices or `:no_valid_tick`, for any reference from zero to half of the largest Int.
+The rest is proved just for the sample records in proofs/, with their own ranges, whatever values they hold:
+- `check` passes the sample venue exactly when each setting is in range, none is left out under a range, no collar is negative, and each table is well formed. That record nests lists, a Map, a Set, an optional, a variant, a distinct type, tables and collars.
+- If one of its segments passes, that segment's collar gives prices or `:no_valid_tick`, for any reference from zero to half of the largest Int. The sample allows a collar of up to 20.5%.
 - A record with nothing else to check passes exactly when, for each need that it states, the survey isn't refused and the whole span has room.
 - If a list of auctions passes, each with an opening and a closing need, then both collars give prices on both sides of every reference in their spans.
 - A list, a slice, an array of five, a Set or a Map passes exactly when each record in it is in range, a Map's keys included. A range on a Map covers just its values.
-- An absent optional or a case that holds nothing doesn't pass under a lower end, an upper end or both. Under both, that goes for each item of a list, a slice, an array of five or a Set, and each value of a Map. A list of sessions passes only if each has its collar and both of its extension limits.
-- It passes under `or_left_out`, unless a range inside or outside that one refuses it. It also passes under `Range.unlimited()`, and where the only range is inside the absent record, on another case or in a `where`. A `Band`'s open end passes too.
-- Each width of integer is checked, and so are Decimals with 0 and 18 places, tuples and Boxes.
+- A setting that's left out doesn't pass under `Range.between`, `Range.at_least` or `Range.at_most`. Under `Range.between`, that also goes for each item of a list, a slice, an array of five or a Set, and each value of a Map.
+- A list of sessions that's covered by `Range.at_most(5)` passes only if each session has its collar and both of its extension limits.
+- A setting that's left out passes under `or_left_out`, unless another range covers it and refuses it. It also passes under `Range.unlimited()`, and where the only range is inside the absent record, on another case or in a `where`. A `Band`'s open end passes too.
+- A range is applied to each type of integer up to 64 bits, to Decimals with 0 and 18 places, and inside tuples and Boxes.
 - A bare list of `Band`s passes only as a well-formed table, with its prices and ticks in range.
-- A record, a variant, a distinct or refined type or a Decimal that gives a `tick_table` is checked as that table. A `Band` kept in a record passes only if it's in the table that's given, and that's well formed.
+- A record, a variant, a distinct or refined type or a Decimal that gives a `tick_table` passes only if that table is well formed. A `Band` kept in a record passes only if it's in the table that's given, and that's well formed.
 - An Int, a Size or a Duration with no range doesn't pass. Nor does a Text, a Bool, a Char, a choice of names, a Moment, a date or a time of day under a range of numbers.
 
-**Where the proofs stop.** Going through a record's fields, a variant's cases and a list's items is proved for those samples, and not for your own types, though the same code walks them. To prove it for yours, write a claim like those in proofs/venue.stet. The proofs are about the calls that return. They take your `tick_table` and your `needs` at their word, and don't see a field that you skip.
+**Where the proofs stop.** That `check` reaches every setting, with every range that covers it, is proved for those samples and not for your own types, though the same code walks them. To prove it for yours, write a claim like those in proofs/venue.stet. The proofs say what `check` answers, and not that it never panics, so see the note on floats below. They trust your `tick_table` and your `needs` to match your settings, and don't see a field that you skip.
 
 ## What's only tested
-- Floats. The comparison is proved, but not that it uses the float nearest to each bound, or that an F32 is read as it prints. Those two steps panic if a number's own text doesn't parse.
+- That `check` refuses a float that's outside its range. Comparing two floats is proved, but not that a float setting gets compared, that each bound becomes the nearest float, or that an F32 is read as it prints. The last two steps panic if a number's own text doesn't parse.
+- That a `Collar` with no range doesn't pass.
+- That a range of `Percent`s or Durations refuses a setting that's left out.
 - Decimals with other numbers of places than 0, 4 and 18.
 - A slice or an array of `Band`s, and one table inside another.
 - A setting that's left out more deeply than in the samples, inside a Box or a distinct type, or in a Map's key.
