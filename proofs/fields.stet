@@ -170,6 +170,25 @@ pub proof fn a_band_passes_only_as_part_of_a_sound_table(holder: Arbitrary) {
   }
 }
 
+pub data Twofold { gives: TickTable, first: Band, second: Band }
+
+Twofold is Checked {
+  skip gives
+  first as Range.unlimited()
+  second as Range.unlimited()
+
+  fn tick_table(self) -> TickTable? { @gives }
+}
+
+// This is the harm: a Band passes for part of a table, on the strength of another that's in it.
+pub proof fn no_band_of_a_table_accounts_for_two(holder: Twofold) {
+  claim check(holder).is_empty()
+    == (holder.gives.is_well_formed()
+      and holder.gives.bands.has(holder.first)
+      and holder.gives.bands.has(holder.second)
+      and holder.first != holder.second)
+}
+
 pub data Tier { level: Int }
 
 Tier is Checked { level as Range.between(1, 3) }

@@ -54,3 +54,76 @@ Lists is Checked {
 test "a bare list accounts for its own Bands" {
   expect report(Lists { opening: [low, high], closing: [low, high] }) == []
 }
+
+// This keeps Bands before, in and after the records inside it, and gives any table at all.
+data Nest {
+  gives: TickTable?,
+  before: Map<Int, Band>,
+  listed: List<List<Band>>,
+  inner: List<Nest>,
+  after: List<Band?>,
+}
+
+Nest is Checked {
+  skip gives
+
+  fn tick_table(self) -> TickTable? { @gives }
+}
+
+data Sheet { nest: Nest }
+
+Sheet is Checked { nest as Range.at_least(0) }
+
+// Bands are drawn from just two, so that many are equal.
+data Plan {
+  gives: List<Bool>?,
+  before: List<Bool>,
+  listed: List<List<Bool>>,
+  inner: List<Plan>,
+  after: List<Bool>,
+}
+
+fn bands_of(picks: [Bool]) -> List<Band> {
+  picks.map(is_low => if is_low { low } else { high })
+}
+
+fn nest_of(plan: Plan) -> Nest {
+  var before = Map<Int, Band>()
+  for at, band in bands_of(plan.before) { before[at] = band }
+  Nest {
+    gives: plan.gives.map(picks => TickTable { bands: bands_of(picks) }),
+    before,
+    listed: plan.listed.map(picks => bands_of(picks)),
+    inner: plan.inner.map(inner => nest_of(inner)),
+    after: bands_of(plan.after).map(band => some(band)),
+  }
+}
+
+// Goes through the Bands in order, and crosses each off the nearest table that still has it.
+type Model { tables: List<List<Band>> = [], strays: List<Text> = [] }
+
+fn Model.walk(edit self, nest: Nest, path: Str) {
+  @tables.push(nest.gives?.bands else [])
+  for at, band in nest.before { @cross_off(band, "{path}.before[{at}]") }
+  for at, inner in nest.inner { @walk(inner, "{path}.inner[{at}]") }
+  for at, band in nest.after {
+    @cross_off(band else panic("none is left out"), "{path}.after[{at}]")
+  }
+
+  _ = @tables.pop()
+}
+
+fn Model.cross_off(edit self, band: Band, path: Str) {
+  nearest = @tables.find_last_where(bands => bands.has(band)) else return @strays.push(path)
+  edit bands = @tables[nearest]
+  _ = bands.remove(bands.find(band) else panic("this table has it"))
+}
+
+test "the Bands that are reported are just those that no table has left" (plan: Plan) {
+  nest = nest_of(Plan { ..plan, gives: each(plan.gives, [true, false]) })
+  var model = Model {}
+  model.walk(nest, "nest")
+  strays =
+    auctionsheet.check(Sheet { nest }).filter(problem => problem.fault is :band_outside_table)
+  expect strays.map(problem => problem.path) == model.strays
+}
