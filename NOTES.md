@@ -3,6 +3,7 @@
 ## Open questions about the spec
 - "A lower price under the floor is raised to the floor, and an upper price over the ceiling is lowered to the ceiling." What if that limit isn't a valid price? Reporting it would break rule 3, so for now it's rounded inward: with a tick of 5, a floor of 9,801 gives 9,805. The other way to keep rule 3 would be to refuse such a limit.
 - What if the collar has valid prices, but none is within the day's limits, as when the floor is above the whole collar? Moving a price to the limit would break rule 3 or 4, so for now that fails with "no valid tick fits inside the collar", and gives no prices. Should it have words of its own, which mention the limits?
+- A record gives a bare list as its table, and also keeps a Map with some of the same Bands. Should that pass? For now it does: the list "accounts for its own", so the record's table has its bands to spare for the Map, which may be missing one. README.md warns of this. If the list used those up too, the Map's Bands would be reported, but so would those of a Map that's the real table and comes after an equal list.
 
 ## Rules that must always hold
 1. A sheet never passes with a setting outside its declared range, however deep in the record that setting is. For a float, see its rule below.
@@ -19,11 +20,12 @@
 12. A survey's time doesn't grow with the span's width or the count, and a table of 100,000 bands takes under a second.
 13. `limited_prices` never reports a price under the day's floor or over its ceiling. Rules 3 to 6 hold for it too, and it leaves out a valid price of the collar only if that's outside the limits.
 14. Where the day's limits are accepted and cut nothing off, `limited_prices` gives the same answer as `prices`.
+15. One band of a table never accounts for two kept Bands.
 
 ## Other rules
 - Ticks count from zero: a band from 102 with a tick of 5 has the prices 105, 110 and so on, and not 102 or 107. A band that doesn't start on a multiple of its tick passes, even if it has no valid price at all.
 - The last band may end. No price from there on is valid, so a collar that reaches past it is rounded in to the table's highest price.
-- A bare list, array or slice of Bands is a tick table. A Band that's kept any other way doesn't pass, unless a type around it gives a `tick_table` that has that very Band.
+- A bare list, array or slice of Bands is a tick table. A Band that's kept any other way doesn't pass, unless a type around it gives a `tick_table` that has an equal band to spare. A Band that's a Map's key is kept too.
 - Bands that overlap or are out of order don't pass, and nor does a table with no bands. Nothing is sorted first.
 - Zero is a valid price, and none is negative. A collar that reaches 100% or more below its reference has a lower price of zero.
 - A reference price needn't be on a tick, or inside the table, and so may lie outside the reported prices.

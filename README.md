@@ -80,6 +80,26 @@ Ladder is Checked {
 }
 ```
 
+**Each band of the table that's given accounts for one kept `Band`, and no more.** Each later equal Band is reported at its own path, with "this band isn't in a tick table". A Band may belong to any table around it, the nearest first. A bare list of Bands accounts for its own.
+
+**To keep two tables,** make each a `TickTable` or a bare list, or put each in a record of its own that gives it:
+
+```stet
+data Session { bands: Map<Text, Band> }
+data Day { opening: Session, closing: Session }
+
+Session is Checked {
+  bands as Range.at_least(0)
+
+  fn tick_table(self) -> TickTable? { TickTable { bands: @bands.values() } }
+}
+```
+
+If one record keeps both and gives just the first, the second is never checked as a table. Its Bands are reported, but these can't be noticed:
+- A second Map that's empty.
+- A second table that's kept as rows of your own, and not as `Band`s.
+- A second Map whose Bands are all in the table that's given, if the first table hasn't used them up. It doesn't when it's kept as a `TickTable`, a bare list, rows of your own, a skipped field or an inner record that gives it too. So give a `tick_table` only from the type that keeps it, and never for a `TickTable` or a bare list, which are checked already.
+
 ## Room to move
 A collar can be in range and still hold hardly any valid prices. With a tick of 50, a 0.2% collar around 10,050 holds just that price, and around 10,025 it holds none.
 
@@ -163,7 +183,7 @@ The rest is proved just for the sample records in proofs/, with their own ranges
 - A setting that's left out passes under `or_left_out`, unless another range covers it and refuses it. It also passes under `Range.unlimited()`, and where the only range is inside the absent record, on another case or in a `where`. A `Band`'s open end passes too.
 - A range is applied to each type of integer up to 64 bits, to Decimals with 0 and 18 places, and inside tuples and Boxes.
 - A bare list of `Band`s passes only as a well-formed table, with its prices and ticks in range.
-- A record, a variant, a distinct or refined type or a Decimal that gives a `tick_table` passes only if that table is well formed. A `Band` kept in a record passes only if it's in the table that's given, and that's well formed.
+- A record, a variant, a distinct or refined type or a Decimal that gives a `tick_table` passes only if that table is well formed. A `Band` kept in a record passes only if it's in the table that's given, and that's well formed. Two Bands in one record pass only if they're two different bands of that table.
 - An Int, a Size or a Duration with no range doesn't pass. Nor does a Text, a Bool, a Char, a choice of names, a Moment, a date or a time of day under a range of numbers.
 
 **Where the proofs stop.** That `check` reaches every setting, with every range that covers it, is proved for those samples and not for your own types, though the same code walks them. To prove it for yours, write a claim like those in proofs/venue.stet. The proofs say what `check` answers, and not that it never panics, so see the note on floats below. They trust your `tick_table` and your `needs` to match your settings, and don't see a field that you skip.
@@ -174,6 +194,7 @@ The rest is proved just for the sample records in proofs/, with their own ranges
 - That a range of `Percent`s or Durations refuses a setting that's left out.
 - Decimals with other numbers of places than 0, 4 and 18.
 - A slice or an array of `Band`s, and one table inside another.
+- Which Bands are reported when they're kept in a Map or in nested records. It's proved that a table's band clears just one, but only tested that the walk brings each Band to the tables around it.
 - A setting that's left out more deeply than in the samples, inside a Box or a distinct type, or in a Map's key.
 - Needs that are stated by another kind of type than a record, or anywhere but at the top of a sheet or in a list.
 - How long a survey takes. test/needs.sh times 100,000 bands, with a huge span and a huge count.

@@ -42,6 +42,10 @@ Problem is Shown {
   }
 }
 
+// A problem as the walk holds it. One that has a `band` says that this Band isn't in a table, and
+// stands unless a table further out accounts for it.
+internal type Finding { problem: Problem, band: Band? = none }
+
 // A need as a record states it, with the collar and the table that have to meet it.
 pub data StatedNeed { name: Text, collar: Collar, table: TickTable, need: Need }
 
@@ -64,44 +68,88 @@ pub trait Checked reads {
   //
   // This has no claim on purpose. Each venue's release would have to prove it again for each of its
   // own types, which takes a minute or fails on a wide record. The claims are on the steps below.
-  internal visit(self, place: Place) -> List<Problem> uses nothing
+  internal visit(self, place: Place) -> List<Finding> uses nothing
 
   else "Give a type of your own a line for Checked with `may read`, or else `skip` the field."
 }
 
 // Where the walk is. A range covers all that's inside the field that declares it, so several may
 // apply at once.
-internal type Place {
-  path: Text = "",
-  ranges: List<Range> = [],
-  has_where_range: Bool = false,
-  tables: List<Frozen<Set<Band>>> = [],  // The bands of each table that the place is inside.
-}
+internal type Place { path: Text = "", ranges: List<Range> = [], has_where_range: Bool = false }
 
-internal fn problems_in(settings: any Checked) -> List<Problem> { Place {}.check(settings) }
+internal fn problems_in(settings: any Checked) -> List<Problem> {
+  Place {}.check(settings).map(finding => finding.problem)
+}
 
 // A value of any kind may stand for a table or state needs, so those are checked from here and not
 // by each kind's visit.
-fn Place.check(self, value: any Checked) -> List<Problem> {
-  problems = @check_settings(value)
-  needs = value.needs() else return problems
-  problems + @check_needs(needs)
+fn Place.check(self, value: any Checked) -> List<Finding> {
+  findings = @check_settings(value)
+  needs = value.needs() else return findings
+  findings + @check_needs(needs)
 }
 
-fn Place.check_settings(self, value: any Checked) -> List<Problem> {
+fn Place.check_settings(self, value: any Checked) -> List<Finding> {
   ticks = value.tick_table() else return value.visit(self)
-  @check_table(ticks) + value.visit(@enter(ticks))
+  @check_table(ticks) + account_for(value.visit(self), ticks.bands)
+}
+
+// Each of a table's bands clears the first finding on an equal Band, and no other. The tables
+// inside this one have had their turn, so a Band belongs to the nearest table that has it to spare.
+fn account_for(findings: [Finding], bands: [Band]) -> List<Finding> {
+  claim every band: Band {
+    count_on(result, band) == max(0, count_on(findings, band) - bands.count(given => given == band))
+  }
+
+  claim count_on(result, none) == count_on(findings, none)
+  claim result.is_empty() == every finding in findings {
+    finding.band is some(band) and count_on(findings, band) <= bands.count(given => given == band)
+  }
+
+  var spare = Map<Band, Int>()
+  for at, band in bands {
+    invariant every other: Band {
+      (spare.get(other) else 0) == bands[..at].count(given => given == other)
+    }
+
+    spare.increment(band)
+  }
+
+  var standing = List<Finding>()
+  for at, finding in findings {
+    invariant every band: Band {
+      (spare.get(band) else 0)
+        == max(0, bands.count(given => given == band) - count_on(findings[..at], band))
+    }
+
+    invariant every band: Band {
+      count_on(standing, band)
+        == max(0, count_on(findings[..at], band) - bands.count(given => given == band))
+    }
+
+    invariant count_on(standing, none) == count_on(findings[..at], none)
+
+    if finding.band is some(band) and edit spare.get(band) is some(count) and count > 0 {
+      count -= 1
+    } else {
+      standing.push(finding)
+    }
+  }
+
+  standing
+}
+
+spec fn count_on(findings: [Finding], band: Band?) -> Int {
+  findings.count(finding => finding.band == band)
 }
 
 fn Place.field(self, name: Str, range: Range?) -> Place {
   var ranges = @ranges
   if range is some(declared) { ranges.push(declared) }
-  Place { path: if @path.is_empty() { name } else { "{@path}.{name}" }, ranges, tables: @tables }
+  Place { path: if @path.is_empty() { name } else { "{@path}.{name}" }, ranges }
 }
 
-fn Place.item(self, key: any Shown) -> Place {
-  Place { path: "{@path}[{key}]", ranges: @ranges, tables: @tables }
-}
+fn Place.item(self, key: any Shown) -> Place { Place { path: "{@path}[{key}]", ranges: @ranges } }
 
 // A Map's key names a setting, so it needs no range, and those around the Map don't cover it. It
 // still has to meet the ranges that its own type declares.
@@ -118,61 +166,58 @@ fn Place.under(self, rules: [Rule], part: Str) -> Place {
   Place { ..self, has_where_range: @has_where_range or is_ranged }
 }
 
-fn Place.problem(self, fault: Fault) -> Problem { Problem { path: @path, fault } }
+fn Place.finding(self, fault: Fault) -> Finding {
+  Finding { problem: Problem { path: @path, fault } }
+}
 
-fn Place.check_amount(self, amount: Amount) -> List<Problem> {
+fn Place.check_amount(self, amount: Amount) -> List<Finding> {
   claim result.is_empty()
     == ((@ranges.size > 0 or @has_where_range) and every range in @ranges { range.allows(amount) })
 
-  if @ranges.is_empty() and not @has_where_range { return [@problem(:no_range)] }
-  var problems = List<Problem>()
+  claim every finding in result { finding.band is none }  // So no table can clear one.
+
+  if @ranges.is_empty() and not @has_where_range { return [@finding(:no_range)] }
+  var findings = List<Finding>()
   for range in @ranges {
     match range.includes(amount) {
       some(true) => {}
-      some(false) => problems.push(@problem(:out_of_range("{amount}", range)))
-      none => problems.push(@problem(:unsuitable_range(range)))
+      some(false) => findings.push(@finding(:out_of_range("{amount}", range)))
+      none => findings.push(@finding(:unsuitable_range(range)))
     }
   }
 
-  problems
+  findings
 }
 
-fn Place.check_table(self, stands_for: TickTable?) -> List<Problem> {
+fn Place.check_table(self, stands_for: TickTable?) -> List<Finding> {
   claim result.is_empty() == is_sound(stands_for)
 
   ticks = stands_for else return []
-  ticks.faults().map(fault => @problem(:bad_table(fault)))
+  ticks.faults().map(fault => @finding(:bad_table(fault)))
 }
 
 spec fn is_sound(stands_for: TickTable?) -> Bool {
   if stands_for is some(ticks) { ticks.is_well_formed() }
 }
 
-// The place for the parts of a value that may stand for a table.
-fn Place.enter(self, stands_for: TickTable?) -> Place {
-  var inside = self
-  if stands_for is some(ticks) { inside.tables.push(Frozen.of(Set.of(ticks.bands))) }
-  inside
-}
-
-fn Place.check_item(self, key: any Shown, item: any Checked) -> List<Problem> {
+fn Place.check_item(self, key: any Shown, item: any Checked) -> List<Finding> {
   @item(key).check(item)
 }
 
-fn Place.check_items<T: Checked>(self, items: [T]) -> List<Problem> {
-  spec each_in = @enter(table_of(items))
-
-  claim @enter(table_of(items)) returns _
-  claim every at, item in items { each_in.check_item(at, item) returns _ }
+fn Place.check_items<T: Checked>(self, items: [T]) -> List<Finding> {
+  claim every at, item in items { @check_listed(at, item) returns _ }
   claim result.is_empty()
     == (is_sound(table_of(items))
-      and every at, item in items { each_in.check_item(at, item).is_empty() })
+      and every at, item in items { @check_listed(at, item).is_empty() })
 
-  ticks = table_of(items)
-  inside = @enter(ticks)
-  var problems = @check_table(ticks)
-  for at, item in items { problems.append(inside.check_item(at, item)) }
-  problems
+  var findings = @check_table(table_of(items))
+  for at, item in items { findings.append(@check_listed(at, item)) }
+  findings
+}
+
+// A list of Bands is a table by itself, so its Bands need no other to account for them.
+fn Place.check_listed(self, at: Int, item: any Checked) -> List<Finding> {
+  if item.as_band() is some(band) { @item(at).check_band(band) } else { @check_item(at, item) }
 }
 
 fn table_of<T: Checked>(items: [T]) -> TickTable? {
@@ -183,48 +228,56 @@ fn table_of<T: Checked>(items: [T]) -> TickTable? {
   }
 }
 
-fn Place.check_tick(self, at: Int, tick: Int) -> List<Problem> {
+fn Place.check_band(self, band: Band) -> List<Finding> {
+  var findings = @field("from", none).check(band.from)
+
+  // An open end is part of a table's form, and not a setting that's left out.
+  if band.to is some(end) { findings.append(@field("to", none).check(end)) }
+  findings + @field("tick", none).check(band.tick)
+}
+
+fn Place.check_tick(self, at: Int, tick: Int) -> List<Finding> {
   @field("bands", none).item(at).field("tick", none).check(tick)
 }
 
 // A negative percentage gives no prices, so it doesn't pass whatever its range allows.
-fn Place.check_side(self, percent: Percent) -> List<Problem> {
-  problems = @check_amount(Amount.of_decimal(percent))
-  if percent < 0 { [@problem(:negative_percent)] + problems } else { problems }
+fn Place.check_side(self, percent: Percent) -> List<Finding> {
+  findings = @check_amount(Amount.of_decimal(percent))
+  if percent < 0 { [@finding(:negative_percent)] + findings } else { findings }
 }
 
 // A name or a flag needs no range. One that has a range would seem to be checked when it isn't.
-fn Place.check_label(self) -> List<Problem> {
+fn Place.check_label(self) -> List<Finding> {
   claim result.is_empty() == every range in @ranges { range == Range.unlimited() }
 
   limits = @ranges.filter(range => range != Range.unlimited())
-  limits.map(range => @problem(:unsuitable_range(range)))
+  limits.map(range => @finding(:unsuitable_range(range)))
 }
 
 // A setting that's left out may mean "off" or "no limit", and the package can't tell which.
-fn Place.check_left_out(self) -> List<Problem> {
+fn Place.check_left_out(self) -> List<Finding> {
   claim result.is_empty() == every range in @ranges { range.allows_left_out }
 
   broken = @ranges.filter(range => not range.allows_left_out)
-  broken.map(range => @problem(:left_out(range)))
+  broken.map(range => @finding(:left_out(range)))
 }
 
-fn Place.check_needs(self, needs: [StatedNeed]) -> List<Problem> {
+fn Place.check_needs(self, needs: [StatedNeed]) -> List<Finding> {
   claim result.is_empty() == every stated in needs { stated.is_met() }
 
-  var problems = List<Problem>()
+  var findings = List<Finding>()
   for stated in needs {
-    problems.append(@field(stated.name, none).check_need(stated))
+    findings.append(@field(stated.name, none).check_need(stated))
   }
 
-  problems
+  findings
 }
 
-fn Place.check_need(self, stated: StatedNeed) -> List<Problem> {
+fn Place.check_need(self, stated: StatedNeed) -> List<Finding> {
   claim result.is_empty() == stated.is_met()
 
   survey = stated.collar.survey(stated.table, stated.need) catch error {
-    return [@problem(:survey_refused(error))]
+    return [@finding(:survey_refused(error))]
   }
 
   @field("below", none).check_room(survey.below, stated.need)
@@ -240,22 +293,22 @@ pub spec fn StatedNeed.is_met(self) -> Bool {
     and @collar.meets(@table, @need)
 }
 
-fn Place.check_room(self, side: SideSurvey, need: Need) -> List<Problem> {
-  side.stretches.map(stretch => @problem(:too_little_room(stretch, need.ticks, side.least_percent)))
+fn Place.check_room(self, side: SideSurvey, need: Need) -> List<Finding> {
+  side.stretches.map(stretch => @finding(:too_little_room(stretch, need.ticks, side.least_percent)))
 }
 
 // A table needs no range. If it has one, that limits the sizes of its ticks.
 TickTable is Checked {
-  fn visit(self, place: Place) -> List<Problem> {
+  fn visit(self, place: Place) -> List<Finding> {
     claim result.is_empty()
       == (@is_well_formed() and every band in @bands {
         every range in place.ranges { range.allows_steps(steps_in(band.tick)) }
       })
 
-    var problems = place.check_table(self)
-    if place.ranges.is_empty() { return problems }
-    for at, band in @bands { problems.append(place.check_tick(at, band.tick)) }
-    problems
+    var findings = place.check_table(self)
+    if place.ranges.is_empty() { return findings }
+    for at, band in @bands { findings.append(place.check_tick(at, band.tick)) }
+    findings
   }
 }
 
@@ -265,141 +318,134 @@ Band is Checked {
 
   fn as_band(self) -> Band? { self }
 
-  fn visit(self, place: Place) -> List<Problem> {
-    var problems = List<Problem>()
-    is_in_table = place.tables.any(bands => bands.value.has(self))
-    if not is_in_table { problems.push(place.problem(:band_outside_table)) }
-    problems.append(place.field("from", none).check(@from))
-
-    // An open end is part of a table's form, and not a setting that's left out.
-    if @to is some(end) { problems.append(place.field("to", none).check(end)) }
-    problems + place.field("tick", none).check(@tick)
+  fn visit(self, place: Place) -> List<Finding> {
+    [Finding { ..place.finding(:band_outside_table), band: self }] + place.check_band(self)
   }
 }
 
 Collar is Checked {
-  fn visit(self, place: Place) -> List<Problem> {
+  fn visit(self, place: Place) -> List<Finding> {
     place.field("below", none).check_side(@below) + place.field("above", none).check_side(@above)
   }
 }
 
 Int is Checked {
-  fn visit(self, place: Place) -> List<Problem> { place.check_amount(Amount.of_whole(self)) }
+  fn visit(self, place: Place) -> List<Finding> { place.check_amount(Amount.of_whole(self)) }
 }
 
 i32 is Checked {
-  fn visit(self, place: Place) -> List<Problem> { place.check_amount(Amount.of_whole(self)) }
+  fn visit(self, place: Place) -> List<Finding> { place.check_amount(Amount.of_whole(self)) }
 }
 
 i16 is Checked {
-  fn visit(self, place: Place) -> List<Problem> { place.check_amount(Amount.of_whole(self)) }
+  fn visit(self, place: Place) -> List<Finding> { place.check_amount(Amount.of_whole(self)) }
 }
 
 i8 is Checked {
-  fn visit(self, place: Place) -> List<Problem> { place.check_amount(Amount.of_whole(self)) }
+  fn visit(self, place: Place) -> List<Finding> { place.check_amount(Amount.of_whole(self)) }
 }
 
 u64 is Checked {
-  fn visit(self, place: Place) -> List<Problem> { place.check_amount(Amount.of_whole(self)) }
+  fn visit(self, place: Place) -> List<Finding> { place.check_amount(Amount.of_whole(self)) }
 }
 
 u32 is Checked {
-  fn visit(self, place: Place) -> List<Problem> { place.check_amount(Amount.of_whole(self)) }
+  fn visit(self, place: Place) -> List<Finding> { place.check_amount(Amount.of_whole(self)) }
 }
 
 u16 is Checked {
-  fn visit(self, place: Place) -> List<Problem> { place.check_amount(Amount.of_whole(self)) }
+  fn visit(self, place: Place) -> List<Finding> { place.check_amount(Amount.of_whole(self)) }
 }
 
 u8 is Checked {
-  fn visit(self, place: Place) -> List<Problem> { place.check_amount(Amount.of_whole(self)) }
+  fn visit(self, place: Place) -> List<Finding> { place.check_amount(Amount.of_whole(self)) }
 }
 
 // Without this line, Size's own `where` would count as a range that the venue had declared.
 Size is Checked {
-  fn visit(self, place: Place) -> List<Problem> { place.check_amount(Amount.of_whole(self)) }
+  fn visit(self, place: Place) -> List<Finding> { place.check_amount(Amount.of_whole(self)) }
 }
 
 every Decimal is Checked {
-  fn visit(self, place: Place) -> List<Problem> { place.check_amount(Amount.of_decimal(self)) }
+  fn visit(self, place: Place) -> List<Finding> { place.check_amount(Amount.of_decimal(self)) }
 }
 
 F64 is Checked {
-  fn visit(self, place: Place) -> List<Problem> { place.check_amount(Amount.of_float(self)) }
+  fn visit(self, place: Place) -> List<Finding> { place.check_amount(Amount.of_float(self)) }
 }
 
 F32 is Checked {
-  fn visit(self, place: Place) -> List<Problem> { place.check_amount(Amount.of_f32(self)) }
+  fn visit(self, place: Place) -> List<Finding> { place.check_amount(Amount.of_f32(self)) }
 }
 
 Duration is Checked {
-  fn visit(self, place: Place) -> List<Problem> { place.check_amount(Amount.of_duration(self)) }
+  fn visit(self, place: Place) -> List<Finding> { place.check_amount(Amount.of_duration(self)) }
 }
 
 Bool is Checked {
-  fn visit(self, place: Place) -> List<Problem> { place.check_label() }
+  fn visit(self, place: Place) -> List<Finding> { place.check_label() }
 }
 
 Char is Checked {
-  fn visit(self, place: Place) -> List<Problem> { place.check_label() }
+  fn visit(self, place: Place) -> List<Finding> { place.check_label() }
 }
 
 Text is Checked {
-  fn visit(self, place: Place) -> List<Problem> { place.check_label() }
+  fn visit(self, place: Place) -> List<Finding> { place.check_label() }
 }
 
 Str is Checked {
-  fn visit(self, place: Place) -> List<Problem> { place.check_label() }
+  fn visit(self, place: Place) -> List<Finding> { place.check_label() }
 }
 
 Moment is Checked {
-  fn visit(self, place: Place) -> List<Problem> { place.check_label() }
+  fn visit(self, place: Place) -> List<Finding> { place.check_label() }
 }
 
 // Without these lines, a date would be walked as a record, and a range would apply to its parts.
 Date is Checked {
-  fn visit(self, place: Place) -> List<Problem> { place.check_label() }
+  fn visit(self, place: Place) -> List<Finding> { place.check_label() }
 }
 
 YearMonth is Checked {
-  fn visit(self, place: Place) -> List<Problem> { place.check_label() }
+  fn visit(self, place: Place) -> List<Finding> { place.check_label() }
 }
 
 TimeOfDay is Checked {
-  fn visit(self, place: Place) -> List<Problem> { place.check_label() }
+  fn visit(self, place: Place) -> List<Finding> { place.check_label() }
 }
 
 Optional<T: Checked> is Checked {
-  fn visit(self, place: Place) -> List<Problem> {
+  fn visit(self, place: Place) -> List<Finding> {
     if self is some(value) { place.check(value) } else { place.check_left_out() }
   }
 }
 
 List<T: Checked> is Checked {
-  fn visit(self, place: Place) -> List<Problem> { place.check_items(self) }
+  fn visit(self, place: Place) -> List<Finding> { place.check_items(self) }
 }
 
 Slice<T: Checked> is Checked {
-  fn visit(self, place: Place) -> List<Problem> { place.check_items(self) }
+  fn visit(self, place: Place) -> List<Finding> { place.check_items(self) }
 }
 
 Array<T: Checked, n> is Checked {
-  fn visit(self, place: Place) -> List<Problem> { place.check_items(self) }
+  fn visit(self, place: Place) -> List<Finding> { place.check_items(self) }
 }
 
 Set<T: Checked + Key + Shown> is Checked {
-  fn visit(self, place: Place) -> List<Problem> {
+  fn visit(self, place: Place) -> List<Finding> {
     claim every item in self { place.check_item(item, item) returns _ }
     claim result.is_empty() == every item in self { place.check_item(item, item).is_empty() }
 
-    var problems = List<Problem>()
-    for item in self { problems.append(place.check_item(item, item)) }
-    problems
+    var findings = List<Finding>()
+    for item in self { findings.append(place.check_item(item, item)) }
+    findings
   }
 }
 
 Map<K: Checked + Key + Shown, V: Checked> is Checked {
-  fn visit(self, place: Place) -> List<Problem> {
+  fn visit(self, place: Place) -> List<Finding> {
     claim every key, _ in self { place.keys().check_item(key, key) returns _ }
     claim every key, value in self { place.check_item(key, value) returns _ }
     claim result.is_empty() == every key, value in self {
@@ -407,68 +453,68 @@ Map<K: Checked + Key + Shown, V: Checked> is Checked {
     }
 
     keys = place.keys()
-    var problems = List<Problem>()
+    var findings = List<Finding>()
     for key, value in self {
-      problems.append(keys.check_item(key, key))
-      problems.append(place.check_item(key, value))
+      findings.append(keys.check_item(key, key))
+      findings.append(place.check_item(key, value))
     }
 
-    problems
+    findings
   }
 }
 
 every record of Checked is Checked {
-  fn visit(self, place: Place) -> List<Problem> {
-    var problems = List<Problem>()
+  fn visit(self, place: Place) -> List<Finding> {
+    var findings = List<Finding>()
     for part<F> in Self {
       name = name_of(part.name, part.index)
       inner = place.field(name, part.note).under(Self.facts.rules, part.name)
-      problems.append(inner.check(self[part]))
+      findings.append(inner.check(self[part]))
     }
 
-    problems
+    findings
   }
 }
 
 every wrapper of Checked is Checked {
-  fn visit(self, place: Place) -> List<Problem> {
-    var problems = List<Problem>()
+  fn visit(self, place: Place) -> List<Finding> {
+    var findings = List<Finding>()
     for part<F> in Self {
-      problems.append(place.under(Self.facts.rules, "").check(self[part]))
+      findings.append(place.under(Self.facts.rules, "").check(self[part]))
     }
 
-    problems
+    findings
   }
 }
 
 every variant of Checked is Checked {
-  fn visit(self, place: Place) -> List<Problem> {
-    var problems = List<Problem>()
-    if not holds_values<Self>() { problems.append(place.check_label()) }
+  fn visit(self, place: Place) -> List<Finding> {
+    var findings = List<Finding>()
+    if not holds_values<Self>() { findings.append(place.check_label()) }
     match self {
       for case(values) => {
         if case.size == 0 {
           // This case leaves out the value that a range from outside is for.
           if holds_values<Self>() {
-            problems.append(place.field(case.name, none).check_left_out())
+            findings.append(place.field(case.name, none).check_left_out())
           }
 
           // Its own range would limit nothing.
-          problems.append(Place { path: place.path }.field(case.name, case.note).check_label())
+          findings.append(Place { path: place.path }.field(case.name, case.note).check_label())
         }
 
         in_case = place.field(case.name, case.note)
         for part<F> in case {
           if case.size == 1 {
-            problems.append(in_case.check(values[part]))
+            findings.append(in_case.check(values[part]))
           } else {
-            problems.append(in_case.field(name_of(part.name, part.index), none).check(values[part]))
+            findings.append(in_case.field(name_of(part.name, part.index), none).check(values[part]))
           }
         }
       }
     }
 
-    problems
+    findings
   }
 }
 

@@ -187,6 +187,23 @@ pub proof fn no_band_of_a_table_accounts_for_two(holder: Twofold) {
       and holder.gives.bands.has(holder.first)
       and holder.gives.bands.has(holder.second)
       and holder.first != holder.second)
+
+  spec bands = holder.gives.bands
+  prove bands.has(holder.first) == (bands.count(given => given == holder.first) > 0)
+  prove bands.has(holder.second) == (bands.count(given => given == holder.second) > 0)
+  if holder.gives.is_well_formed() {
+    no_band_is_repeated(holder.gives, holder.first, holder.gives.bands.size)
+  }
+}
+
+proof fn no_band_is_repeated(ticks: TickTable, band: Band, end: Int) {
+  require ticks.is_well_formed(), 0 <= end <= ticks.bands.size
+  claim ticks.bands[..end].count(given => given == band) <= 1
+
+  if end > 0 {
+    no_band_is_repeated(ticks, band, end - 1)
+    prove every at in 0..end - 1 { ticks.bands[at].from < ticks.bands[end - 1].from }
+  }
 }
 
 pub data Tier { level: Int }

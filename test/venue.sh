@@ -20,8 +20,15 @@ $(seq -f '  limit%g: Int = 1,' 100)
 
 type Cap = uncapped | capped(Int)
 
+data Kept { opening: Map<Int, Band>, closing: Map<Int, Band> }
+
+Kept is Checked {
+  fn tick_table(self) -> TickTable? { TickTable { bands: @opening.values() } }
+}
+
 data Settings {
   ticks: TickTable,
+  kept: Kept,
   counts: List<Int>,
   caps: List<Cap>,
   pauses: List<Int?>,
@@ -30,6 +37,7 @@ data Settings {
 }
 
 Settings is Checked {
+  kept as Range.at_least(0)
   counts as Range.at_most(5)
   caps as Range.at_most(5)
   pauses as Range.at_most(5).or_left_out()
@@ -38,6 +46,7 @@ Settings is Checked {
 
 fn main() {
   var bands = List.filled_by(1_000_000, at => Band { from: at, to: at + 1, tick: 1 })
+  kept = Kept { opening: Map.of(bands, band => (band.from, band)), closing: Map.of_pairs([(7, bands[7])]) }
   bands.push(Band { from: 1_000_001, tick: 1 })
   var counts = List.filled(1_000_000, 5)
   counts.push(6)
@@ -46,7 +55,7 @@ fn main() {
   var pauses = List.filled<Int?>(1_000_000, none)
   pauses.push(6)
   wide = Wide { limit100: 7 }
-  settings = Settings { ticks: TickTable { bands }, counts, caps, pauses, wide, others: Map() }
+  settings = Settings { ticks: TickTable { bands }, kept, counts, caps, pauses, wide, others: Map() }
   for problem in auctionsheet.check(settings) { Console.print("{problem}") }
 }
 END
@@ -55,6 +64,7 @@ stet build -o review
 ./review >report
 diff - report <<END
 ticks: there's a gap before bands[1000000]
+kept.closing[7]: this band isn't in a tick table
 counts[1000000]: 6 is outside its range (5 or less)
 caps[1000000].uncapped: it's left out, which its range (5 or less) doesn't allow
 pauses[1000000]: 6 is outside its range (5 or less, or left out)

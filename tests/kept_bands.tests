@@ -55,6 +55,20 @@ test "a bare list accounts for its own Bands" {
   expect report(Lists { opening: [low, high], closing: [low, high] }) == []
 }
 
+data Mixed { opening: List<Band>, closing: Map<Text, Band> }
+
+Mixed is Checked {
+  opening as Range.at_least(0)
+  closing as Range.at_least(0)
+
+  fn tick_table(self) -> TickTable? { TickTable { bands: @opening } }
+}
+
+test "README.md warns that these second tables can't be noticed" {
+  expect report(Sessions { opening: both, closing: Map() }) == []
+  expect report(Mixed { opening: [low, high], closing: just_high }) == []
+}
+
 // This keeps Bands before, in and after the records inside it, and gives any table at all.
 data Nest {
   gives: TickTable?,
