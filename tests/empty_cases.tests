@@ -1,0 +1,43 @@
+// A case whose values hold nothing to check is left out, as a case that holds nothing is.
+import auctionsheet { Checked, Range }
+import ./helpers { report }
+
+data Blank {}
+
+type Cap = capped(Int) | waived(reasons: List<Text>) | lifted(Blank) | stepped(List<Int>)
+
+data Strict<T> { cap: T }
+data Waivable<T> { cap: T }
+
+Strict<T: Checked> is Checked { cap as Range.between(0, 3) }
+Waivable<T: Checked> is Checked { cap as Range.between(0, 3).or_left_out() }
+
+fn left_out(path: Str) -> Text {
+  "{path}: it's left out, which its range (0 to 3) doesn't allow"
+}
+
+test "a case that holds something empty doesn't switch a limit off" {
+  expect report(Strict { cap: Cap.waived([]) })
+    == ["cap.waived: it's left out, which its range (0 to 3) doesn't allow"]
+  expect report(Strict { cap: Cap.lifted(Blank {}) }) == [left_out("cap.lifted")]
+  expect report(Strict { cap: Cap.stepped([]) }) == [left_out("cap.stepped")]
+}
+
+test "it passes if the range allows leaving it out" {
+  expect report(Waivable { cap: each(Cap.waived([]), Cap.lifted(Blank {})) }) == []
+}
+
+test "a case that holds a count passes either way" {
+  cap = each(Cap.capped(2), Cap.stepped([1, 2]))
+  expect report(Strict { cap }) == []
+  expect report(Waivable { cap }) == []
+}
+
+type OwnCap = capped(Int) | stepped(List<Int>)
+
+OwnCap is Checked { stepped as Range.between(0, 3) }
+
+test "an empty list isn't left out under its own case's range, or outside a case" {
+  expect report(OwnCap.stepped([])) == []
+  expect report(Strict { cap: List<Int>() }) == []
+}
