@@ -63,6 +63,26 @@ pub proof fn an_approved_sheet_has_all_of_its_limits(sessions: List<Session>) {
   }
 }
 
+pub data Blank {}
+pub data Steps { counts: List<Int>, blank: Blank }
+
+pub type Allowance =
+  | waived(reasons: List<Text>)
+  | lifted(Blank)
+  | stepped(Steps)
+  | levels(Set<Int>)
+  | by_session(Map<Text, Int>)
+
+// So is this: the limit is there in name, but has no number in it.
+pub proof fn an_approved_case_has_a_number(allowance: Allowance) {
+  claim passes_five_or_less(allowance) == match allowance {
+    :waived(_) | :lifted(_) => false
+    :stepped(steps) => steps.counts.size > 0 and every count in steps.counts { count <= 5 }
+    :levels(levels) => levels.size > 0 and every level in levels { level <= 5 }
+    :by_session(counts) => counts.size > 0 and every _, count in counts { count <= 5 }
+  }
+}
+
 pub type OwnCap = uncapped | capped(Int)
 
 OwnCap is Checked { capped as Range.between(1, 5) }

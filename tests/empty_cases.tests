@@ -41,3 +41,24 @@ test "an empty list isn't left out under its own case's range, or outside a case
   expect report(OwnCap.stepped([])) == []
   expect report(Strict { cap: List<Int>() }) == []
 }
+
+data Steps { early: List<i8>, late: (Set<i8>, Blank) }
+type Levels = distinct List<i8>
+
+type Rich =
+  | nested(List<List<i8>>)
+  | keyed(Map<u8, i8>)
+  | records(Set<(Blank, List<i8>)>, [Steps; 2])
+  | wrapped(boxed: Box<Steps>, frozen: Frozen<Levels>)
+  | optional(List<i8>?)
+  | no_room([i8; 0])
+  | inner(List<Rich>)
+
+data Barred { cap: Rich }
+
+Barred is Checked { cap as Range.at_least(1_000) }
+
+// No i8 is in this range, so a case could only pass by dodging it.
+test "no case gets past a range that none of its values can meet" (cap: Rich) {
+  expect not report(Barred { cap }).is_empty()
+}

@@ -45,6 +45,8 @@ fn model(node: Node, path: Str, limits: List<Limit>) -> List<Text> {
         none => model_left_out("{path}.pair.second", limits)
       }
     }
+    :list(nodes) if nodes.is_empty() => model_left_out("{path}.list", limits)
+    :keyed(nodes) if nodes.is_empty() => model_left_out("{path}.keyed", limits)
     :list(nodes) => {
       List
         .filled_by(nodes.size, at => model(nodes[at], "{path}.list[{at}]", limits))
