@@ -4,6 +4,7 @@
 - "A lower price under the floor is raised to the floor, and an upper price over the ceiling is lowered to the ceiling." What if that limit isn't a valid price? Reporting it would break rule 3, so for now it's rounded inward: with a tick of 5, a floor of 9,801 gives 9,805. The other way to keep rule 3 would be to refuse such a limit.
 - What if the collar has valid prices, but none is within the day's limits, as when the floor is above the whole collar? Moving a price to the limit would break rule 3 or 4, so for now that fails with "no valid tick fits inside the collar", and gives no prices. Should it have words of its own, which mention the limits?
 - A record gives a bare list as its table, and also keeps a Map with some of the same Bands. Should that pass? For now it does: the list "accounts for its own", so the record's table has its bands to spare for the Map, which may be missing one. README.md warns of this. If the list used those up too, the Map's Bands would be reported, but so would those of a Map that's the real table and comes after an equal list.
+- Does a case "hold nothing to check" if it has a list of empty lists, a Map from names to empty lists, or a record whose only field is skipped? For now the first is left out, since there's nothing in it at any depth. The others aren't, since a key or a skipped field is something else than an empty collection or record, so they pass with no number checked.
 
 ## Rules that must always hold
 1. A sheet never passes with a setting outside its declared range, however deep in the record that setting is. For a float, see its rule below.
@@ -41,6 +42,7 @@
 - A float that's written as its bound is inside the range. So a float can pass while it's beyond a bound by less than one step of its precision, as the F32 1,073,741,824 does under "1,073,741,800 or less".
 - A time that's kept as a count, such as a `UnixSeconds` or a `NanoDuration`, is a number, and its range is in that count's unit. A `UnixSeconds` or a `UnixMilliseconds` passes with no range, since its own `where` counts as one.
 - A setting that's left out is reported as `:left_out`, whatever its type, so an absent `Text?` under a limit is left out, and not of the wrong kind. A case's path ends with the case's name.
+- Whether a case has anything to check doesn't depend on a Box, a distinct type or a present optional around it. An absent optional or another variant inside it is reported at its own path, and the case isn't. A case that holds a table with no bands is both left out and a bad table.
 - A value, or a setting that's left out, is reported once for each range that it breaks, the outermost first. A range whose ends are the wrong way round allows no value.
 - There's no least percentage if the one that's needed is too large for a `Percent`, even though the collar's top would fit an Int.
 - A variant or a distinct type may state needs, as a record does. A need in a skipped field isn't surveyed.

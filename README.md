@@ -57,10 +57,10 @@ A record's `is Checked` line gives each field `Range.between(low, high)`, `Range
 - **Any other field stops the build.** Write `skip field` in the line to have the walk pass over it. A record with private fields also says `may read` there.
 
 ### Settings that are left out
-A setting is *left out* when it's an absent optional, or a case that holds nothing in a variant whose other cases hold values, such as `:uncapped` in `uncapped | capped(Int)`. That may mean "no limit", so it breaks each range that covers it, with the fault `:left_out`: "most_extensions: it's left out, which its range (0 to 3) doesn't allow". An empty list, Set or Map isn't left out, and nor is the open end of a `Band`.
+A setting is *left out* when it's an absent optional, or a case that holds nothing in a variant whose other cases hold values, such as `:uncapped` in `uncapped | capped(Int)`. So is a case whose values hold nothing to check, such as `:waived([])`: at any depth, they have only empty lists, Sets and Maps, and records with nothing else in them, not even a skipped field or a Map's key. That may mean "no limit", so it breaks each range that covers it, with the fault `:left_out`: "most_extensions: it's left out, which its range (0 to 3) doesn't allow". An empty list, Set or Map isn't left out anywhere else, and nor is the open end of a `Band`.
 
 - **Allow it range by range,** as in `Range.between(0, 3).or_left_out()`. That still limits a value that's there, and excuses nothing from any other range. `Range.unlimited()` allows it already.
-- **A setting that's left out passes if no range covers it.** A range that's declared inside an absent record, on another case of the variant, or in a `where` doesn't cover it. So to refuse `none` or `:uncapped`, put the range on the field that holds the optional or the variant, or on a field around that.
+- **A setting that's left out passes if no range covers it.** A range that's declared inside an absent record, on a case of the variant, or in a `where` doesn't cover it. So to refuse `none` or `:uncapped`, put the range on the field that holds the optional or the variant, or on a field around that.
 
 ### Tick tables of other kinds
 A bare list, array or slice of `Band`s is checked as a tick table too. Unlike a `TickTable` it needs a range, which covers its prices as well as its ticks.
@@ -179,6 +179,7 @@ The rest is proved just for the sample records in proofs/, with their own ranges
 - If a list of auctions passes, each with an opening and a closing need, then both collars give prices on both sides of every reference in their spans.
 - A list, a slice, an array of five, a Set or a Map passes exactly when each record in it is in range, a Map's keys included. A range on a Map covers just its values.
 - A setting that's left out doesn't pass under `Range.between`, `Range.at_least` or `Range.at_most`. Under `Range.between`, that also goes for each item of a list, a slice, an array of five or a Set, and each value of a Map.
+- Under `Range.at_most(5)`, a case that holds a list, a Set, a Map or a record of those passes exactly when it has at least one number, and each is in range.
 - A list of sessions that's covered by `Range.at_most(5)` passes only if each session has its collar and both of its extension limits.
 - A setting that's left out passes under `or_left_out`, unless another range covers it and refuses it. It also passes under `Range.unlimited()`, and where the only range is inside the absent record, on another case or in a `where`. A `Band`'s open end passes too.
 - A range is applied to each type of integer up to 64 bits, to Decimals with 0 and 18 places, and inside tuples and Boxes.
@@ -196,6 +197,7 @@ The rest is proved just for the sample records in proofs/, with their own ranges
 - A slice or an array of `Band`s, and one table inside another.
 - Which Bands are reported when they're kept in a Map or in nested records. It's proved that a table's band clears just one, but only tested that the walk brings each Band to the tables around it.
 - A setting that's left out more deeply than in the samples, inside a Box or a distinct type, or in a Map's key.
+- That a case with nothing to check passes under `or_left_out`, or under a range on the case itself.
 - Needs that are stated by another kind of type than a record, or anywhere but at the top of a sheet or in a list.
 - How long a survey takes. test/needs.sh times 100,000 bands, with a huge span and a huge count.
 - Records that contain themselves, private and skipped fields, and which `where` conditions count as a range.

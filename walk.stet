@@ -64,6 +64,10 @@ pub trait Checked reads {
   internal const is_band: Bool = false
   internal as_band(self) -> Band? uses nothing { none }
 
+  // True if there's nothing inside but empty collections and records. It's false of an absent
+  // optional and of any variant, since the walk reports those itself if they're left out.
+  internal has_nothing_to_check(self) -> Bool uses nothing { false }
+
   // Checks all but the type's tick_table and needs, so the walk calls it by way of Place.check.
   //
   // This has no claim on purpose. Each venue's release would have to prove it again for each of its
@@ -299,6 +303,8 @@ fn Place.check_room(self, side: SideSurvey, need: Need) -> List<Finding> {
 
 // A table needs no range. If it has one, that limits the sizes of its ticks.
 TickTable is Checked {
+  fn has_nothing_to_check(self) -> Bool { @bands.is_empty() }
+
   fn visit(self, place: Place) -> List<Finding> {
     claim result.is_empty()
       == (@is_well_formed() and every band in @bands {
@@ -416,24 +422,34 @@ TimeOfDay is Checked {
 }
 
 Optional<T: Checked> is Checked {
+  fn has_nothing_to_check(self) -> Bool { self is some(value) and value.has_nothing_to_check() }
+
   fn visit(self, place: Place) -> List<Finding> {
     if self is some(value) { place.check(value) } else { place.check_left_out() }
   }
 }
 
 List<T: Checked> is Checked {
+  fn has_nothing_to_check(self) -> Bool { @all(item => item.has_nothing_to_check()) }
+
   fn visit(self, place: Place) -> List<Finding> { place.check_items(self) }
 }
 
 Slice<T: Checked> is Checked {
+  fn has_nothing_to_check(self) -> Bool { @all(item => item.has_nothing_to_check()) }
+
   fn visit(self, place: Place) -> List<Finding> { place.check_items(self) }
 }
 
 Array<T: Checked, n> is Checked {
+  fn has_nothing_to_check(self) -> Bool { @all(item => item.has_nothing_to_check()) }
+
   fn visit(self, place: Place) -> List<Finding> { place.check_items(self) }
 }
 
 Set<T: Checked + Key + Shown> is Checked {
+  fn has_nothing_to_check(self) -> Bool { @all(item => item.has_nothing_to_check()) }
+
   fn visit(self, place: Place) -> List<Finding> {
     claim every item in self { place.check_item(item, item) returns _ }
     claim result.is_empty() == every item in self { place.check_item(item, item).is_empty() }
@@ -445,6 +461,10 @@ Set<T: Checked + Key + Shown> is Checked {
 }
 
 Map<K: Checked + Key + Shown, V: Checked> is Checked {
+  fn has_nothing_to_check(self) -> Bool {
+    @all((key, value) => key.has_nothing_to_check() and value.has_nothing_to_check())
+  }
+
   fn visit(self, place: Place) -> List<Finding> {
     claim every key, _ in self { place.keys().check_item(key, key) returns _ }
     claim every key, value in self { place.check_item(key, value) returns _ }
@@ -464,6 +484,14 @@ Map<K: Checked + Key + Shown, V: Checked> is Checked {
 }
 
 every record of Checked is Checked {
+  fn has_nothing_to_check(self) -> Bool {
+    for part<F> in Self {
+      if not self[part].has_nothing_to_check() { return false }
+    }
+
+    Self.facts.skipped.is_empty()  // There's no telling what a skipped field holds.
+  }
+
   fn visit(self, place: Place) -> List<Finding> {
     var findings = List<Finding>()
     for part<F> in Self {
@@ -477,6 +505,14 @@ every record of Checked is Checked {
 }
 
 every wrapper of Checked is Checked {
+  fn has_nothing_to_check(self) -> Bool {
+    for part<F> in Self {
+      if not self[part].has_nothing_to_check() { return false }
+    }
+
+    true
+  }
+
   fn visit(self, place: Place) -> List<Finding> {
     var findings = List<Finding>()
     for part<F> in Self {
@@ -493,12 +529,17 @@ every variant of Checked is Checked {
     if not holds_values<Self>() { findings.append(place.check_label()) }
     match self {
       for case(values) => {
-        if case.size == 0 {
-          // This case leaves out the value that a range from outside is for.
-          if holds_values<Self>() {
-            findings.append(place.field(case.name, none).check_left_out())
-          }
+        // A case with nothing to check leaves out the value that a range from outside is for.
+        var is_left_out = holds_values<Self>()
+        for part<F> in case {
+          is_left_out = is_left_out and values[part].has_nothing_to_check()
+        }
 
+        if is_left_out {
+          findings.append(place.field(case.name, none).check_left_out())
+        }
+
+        if case.size == 0 {
           // Its own range would limit nothing.
           findings.append(Place { path: place.path }.field(case.name, case.note).check_label())
         }

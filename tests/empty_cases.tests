@@ -1,5 +1,5 @@
 // A case whose values hold nothing to check is left out, as a case that holds nothing is.
-import auctionsheet { Checked, Range }
+import auctionsheet { Band, Checked, Range, TickTable }
 import ./helpers { report }
 
 data Blank {}
@@ -44,6 +44,43 @@ test "an empty list isn't left out under its own case's range, or outside a case
 
 data Steps { early: List<i8>, late: (Set<i8>, Blank) }
 type Levels = distinct List<i8>
+type Holding<T> = off | on(T)
+type Pair = off | on(List<Int>, Int?)
+
+fn holding<T: Checked>(take value: T) -> List<Text> {
+  report(Strict<Holding<T>> { cap: :on(value) })
+}
+
+test "it's left out once, however deep the empty things are" {
+  once: List<Text> = [left_out("cap.on")]
+  expect holding(Steps { early: [], late: (Set(), Blank {}) }) == once
+  expect holding(Box.of(Levels([]))) == once
+  expect holding<List<Int>?>(List<Int>()) == once
+  expect holding<List<List<Int>>>([[], []]) == once
+}
+
+data Memo { words: Text }
+
+Memo is Checked { skip words }
+
+test "one other thing is enough, even if it's a Map's key or a skipped field" {
+  expect holding(Memo { words: "agreed" }) == []
+  expect holding(Steps { early: [], late: (Set.of<i8>([1]), Blank {}) }) == []
+  expect holding<List<List<Int>>>([[], [1]]) == []
+  expect holding(Map.of_pairs<Text, List<Int>>([("open", [])])) == []
+  expect report(Strict { cap: Pair.on([], 1) }) == []
+}
+
+test "what's left out inside a case is reported just at its own path" {
+  expect report(Strict { cap: Pair.on([], none) }) == [left_out("cap.on.1")]
+  expect holding(Cap.waived([])) == [left_out("cap.on.waived")]
+}
+
+test "a table with no bands is still a bad table" {
+  both: List<Text> = [left_out("cap.on"), "cap.on: the table has no bands"]
+  expect holding(List<Band>()) == both
+  expect holding(TickTable { bands: [] }) == both
+}
 
 type Rich =
   | nested(List<List<i8>>)
