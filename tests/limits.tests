@@ -48,8 +48,8 @@ test "zero is a limit like any other" {
 }
 
 test "a collar between two ticks fails as it does with no limits" {
-  expect answer(around(0.2), stepped, 10_025, DayLimits { floor: 9_000, ceiling: 11_000 })
-    == "no valid tick fits inside the collar"
+  limits = each(DayLimits { floor: 9_000, ceiling: 11_000 }, DayLimits { floor: 11_000 })
+  expect answer(around(0.2), stepped, 10_025, limits) == "no valid tick fits inside the collar"
 }
 
 test "a limit that's off a tick is rounded inward, by its own band" {
@@ -64,14 +64,15 @@ test "a limit at the collar's far end leaves one price" {
   expect around_10_010(DayLimits { ceiling: 9_510 }) == Prices { lower: 9_510, upper: 9_510 }
 }
 
-test "limits that leave the collar no valid price give none, and never crossed ones" {
+test "limits that leave the collar no valid price get the blame, and never give crossed prices" {
   limits = each(
     DayLimits { floor: each(10_501, 11_000, Int.max_value()) },
     DayLimits { ceiling: each(9_509, 9_000, 0) },
     DayLimits { floor: 10_010, ceiling: 10_040 },
   )
 
-  expect around_10_010(limits) fails :no_valid_tick
+  expect answer(around(5), stepped, 10_010, limits)
+    == "none of the collar's valid prices is within the day's limits"
 }
 
 test "limits that are negative or backwards are refused" {
