@@ -4,7 +4,7 @@ part proofs/fields, proofs/left_out, proofs/limits, proofs/needs, proofs/venue
 
 import time { Date, TimeOfDay, YearMonth }
 import ./auctionsheet { Band, Checked, Collar, Need, Side, StatedNeed, Stretch, TickTable, check }
-import ./collar { DayLimits, Percent }
+import ./collar { CollarError, DayLimits, Percent }
 import ./ranges { Amount, Range }
 
 pub proof fn integers_are_compared_exactly(low: Int, high: Int, number: Int) {

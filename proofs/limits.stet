@@ -44,6 +44,18 @@ pub proof fn sound_limits_change_no_failure(
   }
 }
 
+// This is the harm: staff are sent to mend a collar that has nothing wrong with it.
+pub proof fn a_collar_that_gives_prices_is_never_blamed(
+  collar: Collar,
+  table: TickTable,
+  reference: Int,
+  limits: DayLimits,
+) {
+  claim if collar.prices(table, reference) succeeds {
+    not (collar.limited_prices(table, reference, limits) fails CollarError(_))
+  }
+}
+
 // A price that's past its limit moves to that limit, if it's a valid price. One that isn't past its
 // limit stays, whatever happens on the other side.
 pub proof fn a_price_moves_just_to_its_limit(

@@ -130,7 +130,11 @@ fn model(collar: Collar, table: TickTable, reference: Int, limits: DayLimits) ->
   var lower = prices.lower, upper = prices.upper
   while lower <= upper and not can_trade(table, limits, lower) { lower += 1 }
   while lower <= upper and not can_trade(table, limits, upper) { upper -= 1 }
-  if lower <= upper { "{lower} to {upper}" } else { "no valid tick fits inside the collar" }
+  if lower > upper {
+    return "none of the collar's valid prices is within the day's limits"
+  }
+
+  "{lower} to {upper}"
 }
 
 fn can_trade(table: TickTable, limits: DayLimits, price: Int) -> Bool {
