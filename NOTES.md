@@ -1,8 +1,6 @@
 # Notes
 
 ## Open questions about the spec
-- "A lower price under the floor is raised to the floor, and an upper price over the ceiling is lowered to the ceiling." What if that limit isn't a valid price? Reporting it would break rule 3, so for now it's rounded inward: with a tick of 5, a floor of 9,801 gives 9,805. The other way to keep rule 3 would be to refuse such a limit.
-- What if the collar has valid prices, but none is within the day's limits, as when the floor is above the whole collar? Moving a price to the limit would break rule 3 or 4, so for now that fails with "no valid tick fits inside the collar", and gives no prices. Should it have words of its own, which mention the limits?
 - A record gives a bare list as its table, and also keeps a Map with some of the same Bands. Should that pass? For now it does: the list "accounts for its own", so the record's table has its bands to spare for the Map, which may be missing one. README.md warns of this. If the list used those up too, the Map's Bands would be reported, but so would those of a Map that's the real table and comes after an equal list.
 - Does a case "hold nothing to check" if it has a list of empty lists, a Map from names to empty lists, or a record whose only field is skipped? For now the first is left out, since there's nothing in it at any depth. The others aren't, since a key or a skipped field is something else than an empty collection or record, so they pass with no number checked.
 
@@ -22,6 +20,7 @@
 13. `limited_prices` never reports a price under the day's floor or over its ceiling. Rules 3 to 6 hold for it too, and it leaves out a valid price of the collar only if that's outside the limits.
 14. Where the day's limits are accepted and cut nothing off, `limited_prices` gives the same answer as `prices`.
 15. One band of a table never accounts for two kept Bands.
+16. Pricing within the day's limits blames the limits exactly when the collar has a valid price and none is within them.
 
 ## Other rules
 - Ticks count from zero: a band from 102 with a tick of 5 has the prices 105, 110 and so on, and not 102 or 107. A band that doesn't start on a multiple of its tick passes, even if it has no valid price at all.

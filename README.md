@@ -43,7 +43,7 @@ demo/main.stet is a longer example.
 | `check(settings)` | Lists every `Problem` in the record, each with a `path` and a `fault`. The settings pass if there are none. |
 | `ticks.faults()` | Lists what's wrong with one `TickTable`. |
 | `collar.prices(ticks, reference)` | Returns the `lower` and `upper` valid prices inside the collar, or fails with `:no_valid_tick`. Bad input fails with `:bad_table`, `:negative_percent`, `:negative_reference` or `:too_large` (the collar's top doesn't fit an Int). |
-| `collar.limited_prices(ticks, reference, limits)` | Returns the `lower` and `upper` valid prices inside both the collar and the day's limits, or fails with `:no_valid_tick`. It refuses all that `prices` does, with the same `CollarError`. A negative limit, or a floor above the ceiling, fails with the `LimitsError` `:bad_limits`, which comes after `:negative_reference` and before `:too_large`. |
+| `collar.limited_prices(ticks, reference, limits)` | Returns the `lower` and `upper` valid prices inside both the collar and the day's limits. It fails whenever `prices` does, with the same `CollarError`. If the collar has valid prices and none is within the limits, it fails with the `LimitsError` `:none_within_limits`. A negative limit, or a floor above the ceiling, fails with the `LimitsError` `:bad_limits`, which comes after `:negative_reference` and before `:too_large`. |
 | `collar.survey(ticks, need)` | Returns, for `below` and `above`, the `stretches` of references that lack room and the `least_percent` that would leave none. Bad input fails with the first that applies of `:bad_table`, `:negative_percent`, `:bad_need` (the span is negative or backwards, or the count is under 1) and `:too_large` (at the span's end). |
 
 Prices are Ints, in the venue's smallest unit. A `Band` runs from `from` up to but not including `to`, and the last may leave `to` out. Its valid prices are the multiples of its `tick`. A `Percent` has four decimal places, and 2.5 means 2.5%.
@@ -143,7 +143,7 @@ Console.print("{limited.lower} to {limited.upper}")  // This prints "9800 to 102
 ```
 
 - **A limit that's off a tick is rounded inward,** so a floor of 9,801 there gives 9,805.
-- **The reference price needn't be within the limits.** But if none of the collar's valid prices is, as with a floor of 11,000 there, the call fails with `:no_valid_tick`. That can happen even to a sheet whose needs are met.
+- **The reference price needn't be within the limits.** But if none of the collar's valid prices is, as with a floor of 11,000 there, the call fails with `:none_within_limits`: "none of the collar's valid prices is within the day's limits". That can happen even to a sheet whose needs are met. If the collar itself has no valid price, the failure is `:no_valid_tick`, whatever the limits cut off.
 
 ## What's proved
 For every table, collar and reference price:
@@ -157,7 +157,7 @@ With any day's limits as well:
 - No valid price inside both the collar and the limits is left outside the reported ones.
 - If the limits are accepted, it fails with the same case whenever `prices` fails. If they also cut nothing off, it gives the same prices.
 - When it gives prices, a price that was within its limit is unchanged. A price that was past its limit becomes that limit, if the limit is a valid price.
-- It refuses just the bad input that's listed above, in that order. On any other, it fails with `:no_valid_tick` exactly when no valid price is inside both the collar and the limits.
+- It refuses just the bad input that's listed above, in that order. On any other, it fails with `:no_valid_tick` exactly when the collar has no valid price, and with `:none_within_limits` exactly when it has some and none is within the limits.
 
 For every table, collar and need:
 - Each reference that a survey looks at is in a stretch exactly when it lacks room on that side. Stretches are listed lowest first, and start and end on such references. A reference with room lies between any two stretches.

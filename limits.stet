@@ -5,11 +5,16 @@ part of collar
 // Trading at a limit is allowed. One that's absent means no limit on that side.
 pub data DayLimits { floor: Int? = none, ceiling: Int? = none }
 
-// This isn't a case of CollarError, since a caller of `prices` would then have to handle it.
-pub type LimitsError = bad_limits
+// These aren't cases of CollarError, since a caller of `prices` would then have to handle them.
+pub type LimitsError = bad_limits | none_within_limits
 
 LimitsError is Shown {
-  fn text(self) -> Text { "the day's limits are negative or backwards" }
+  fn text(self) -> Text {
+    match self {
+      :bad_limits => "the day's limits are negative or backwards"
+      :none_within_limits => "none of the collar's valid prices is within the day's limits"
+    }
+  }
 }
 
 // Returns the lowest and the highest valid price that's inside both the collar and the limits. A
@@ -49,6 +54,8 @@ pub fn Collar.limited_prices(self, table: TickTable, reference: Int, limits: Day
     table.allows(price) and @contains(reference, price) and limits.allow(price)
   } {
     succeeds
+  } else if any price: Int { table.allows(price) and @contains(reference, price) } {
+    fails :none_within_limits
   } else {
     fails :no_valid_tick
   }
@@ -63,7 +70,10 @@ pub fn Collar.limited_prices(self, table: TickTable, reference: Int, limits: Day
   high = highest_whole_price(reference, @above) else fail CollarError.too_large
 
   // The limits apply before the rounding, so that one that's off a tick is never reported.
-  table.round_inward(max(low, floor), min(high, ceiling)) else fail CollarError.no_valid_tick
+  table.round_inward(max(low, floor), min(high, ceiling)) else {
+    if table.round_inward(low, high) is none { fail CollarError.no_valid_tick }
+    fail LimitsError.none_within_limits
+  }
 }
 
 // The price is neither under the floor nor over the ceiling.

@@ -48,6 +48,6 @@ diff - report <<END
 0 to 9999995
 0 to 9999995
 5 to 9999990
-no valid tick fits inside the collar
+none of the collar's valid prices is within the day's limits
 the day's limits are negative or backwards
 END

@@ -71,6 +71,7 @@ test "limits that leave the collar no valid price get the blame, and never give 
     DayLimits { floor: 10_010, ceiling: 10_040 },
   )
 
+  expect around_10_010(limits) fails :none_within_limits
   expect answer(around(5), stepped, 10_010, limits)
     == "none of the collar's valid prices is within the day's limits"
 }
