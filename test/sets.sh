@@ -1,0 +1,41 @@
+#!/bin/sh
+# Keeps segments in a Set, from a venue's own project, where less can be printed than in this one.
+set -eu
+package=$PWD
+work=$(mktemp -d)
+trap 'rm -rf "$work"' EXIT
+cd "$work"
+stet new venue tool empty >/dev/null
+cd venue
+stet add "$package" venue/auctionsheet >/dev/null 2>&1
+
+cat >src/main.stet <<'END'
+import venue/auctionsheet { Band, Checked, Collar, Range, TickTable }
+
+data Segment { name: Text, ticks: TickTable, collar: Collar }
+
+Segment is Checked { collar as Range.at_most(20) }
+
+data Settings { segments: Set<Segment> }
+
+fn review(segments: [Segment]) {
+  problems = auctionsheet.check(Settings { segments: Set.of(segments) })
+  Console.print("problems: {problems.size}")
+  for problem in problems { Console.print("{problem}") }
+}
+
+fn main() {
+  ticks = TickTable { bands: [Band { from: 0, tick: 1 }] }
+  sound = Segment { name: "main", ticks, collar: Collar { below: 5, above: 5 } }
+  review([sound])
+  review([sound, Segment { name: "small", ticks, collar: Collar { below: 5, above: 25 } }])
+}
+END
+stet prove
+stet build -o review
+./review >report
+diff - report <<'END'
+problems: 0
+problems: 1
+segments[Segment { name: "small", ticks: TickTable { bands: [Band { from: 0, to: none, tick: 1 }] }, collar: Collar { below: 5.0000, above: 25.0000 } }].collar.above: 25 is outside its range (20 or less)
+END
