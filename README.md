@@ -56,6 +56,17 @@ A record's `is Checked` line gives each field `Range.between(low, high)`, `Range
 - **The walk goes through** records, tuples, variants, optionals, lists, arrays, Sets, Maps, Boxes, and refined and distinct types. It checks integers of up to 64 bits, Decimals, floats and Durations. Texts, Bools, Chars, dates, times of day and Moments need no range, and a limit on one is a problem.
 - **Any other field stops the build.** Write `skip field` in the line to have the walk pass over it. A record with private fields also says `may read` there.
 
+### Sets and Maps
+A path names a Set's item or a Map's key as it prints, as in `limits[close]` or `segments[Segment { name: "small", … }].collar.above`. Tables and optionals can be items and keys too, and an optional is named `none` or `some(close)`. For shorter paths, give your record a line for `Shown` whose text tells it from the others.
+
+These kinds of item or key can't be printed, so they stop the build, though a List of them works:
+
+| Item or key | What to write instead |
+|-|-|
+| A record with private fields, a library's record or variant that holds text or a collection, or anything that holds one of those | Give it a line such as `Segment is Shown { fn text(self) -> Text { @name } }`. If the type isn't yours, as with `StatedNeed`, put it in a record that has such a line. |
+| A list or an array of `u8`s | Put it in a `data` record. |
+| A type parameter that's only known to be `Shown` | Ask for this package's `Named` instead, as in `T: Checked + Key + Named`. |
+
 ### Settings that are left out
 A setting is *left out* when it's an absent optional, or a case that holds nothing in a variant whose other cases hold values, such as `:uncapped` in `uncapped | capped(Int)`. So is a case whose values hold nothing to check, such as `:waived([])`: at any depth, they have only empty lists, Sets and Maps, and records with nothing else in them, not even a skipped field or a Map's key. That may mean "no limit", so it breaks each range that covers it, with the fault `:left_out`: "most_extensions: it's left out, which its range (0 to 3) doesn't allow". An empty list, Set or Map isn't left out anywhere else, and nor is the open end of a `Band`.
 
@@ -202,6 +213,7 @@ The rest is proved just for the sample records in proofs/, with their own ranges
 - How long a survey takes. test/needs.sh times 100,000 bands, with a huge span and a huge count.
 - Records that contain themselves, private and skipped fields, and which `where` conditions count as a range.
 - What a report says: its paths, its messages, their numbers and their order, and which faults a bad table is said to have.
+- Which types can be a Set's items or a Map's keys, and that their paths tell them apart.
 - The words of a refusal.
 - That a field which the walk can't read stops the build. test/venue.sh tries that from another project, and runs a million bands.
 

@@ -7,6 +7,7 @@ must only panic explicitly
 must terminate
 
 import ./collar
+import ./names
 import ./ranges
 import ./ticks
 import ./walk
@@ -34,6 +35,7 @@ pub type StatedNeed = walk.StatedNeed
 pub type Problem = walk.Problem
 pub type Fault = walk.Fault
 pub trait Checked = walk.Checked
+pub trait Named = names.Named  // For a venue's code that's generic in a Set's item or a Map's key.
 
 // Walks a venue's whole record, and lists all that's wrong with it in the order of its fields,
 // and then of its needs. The settings pass if the list is empty.

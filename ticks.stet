@@ -7,6 +7,11 @@ pub data Band { from: Int, to: Int? = none, tick: Int }
 // A table as someone proposed it, which needn't be well formed.
 pub data TickTable { bands: List<Band> }
 
+// Without this line, another package couldn't print a table, or a record that holds one.
+TickTable is Shown {
+  fn text(self) -> Text { "TickTable \{ bands: {@bands} }" }
+}
+
 // Both of these prices are included.
 pub data Prices { lower: Int, upper: Int }
 

@@ -3,6 +3,7 @@
 import time { Date, TimeOfDay, YearMonth }
 import type_parts { Array, Optional, Rule, Slice }
 import ./collar { Collar, CollarError, Need, Percent, SideSurvey, Stretch, SurveyError }
+import ./names { Named }
 import ./ranges { Amount, Range, steps_in }
 import ./ticks { Band, TableFault, TickTable }
 
@@ -153,7 +154,9 @@ fn Place.field(self, name: Str, range: Range?) -> Place {
   Place { path: if @path.is_empty() { name } else { "{@path}.{name}" }, ranges }
 }
 
-fn Place.item(self, key: any Shown) -> Place { Place { path: "{@path}[{key}]", ranges: @ranges } }
+fn Place.item(self, key: any Named) -> Place {
+  Place { path: "{@path}[{key.name_in_path()}]", ranges: @ranges }
+}
 
 // A Map's key names a setting, so it needs no range, and those around the Map don't cover it. It
 // still has to meet the ranges that its own type declares.
@@ -204,7 +207,7 @@ spec fn is_sound(stands_for: TickTable?) -> Bool {
   if stands_for is some(ticks) { ticks.is_well_formed() }
 }
 
-fn Place.check_item(self, key: any Shown, item: any Checked) -> List<Finding> {
+fn Place.check_item(self, key: any Named, item: any Checked) -> List<Finding> {
   @item(key).check(item)
 }
 
@@ -447,7 +450,7 @@ Array<T: Checked, n> is Checked {
   fn visit(self, place: Place) -> List<Finding> { place.check_items(self) }
 }
 
-Set<T: Checked + Key + Shown> is Checked {
+Set<T: Checked + Key + Named> is Checked {
   fn has_nothing_to_check(self) -> Bool { @all(item => item.has_nothing_to_check()) }
 
   fn visit(self, place: Place) -> List<Finding> {
@@ -460,7 +463,7 @@ Set<T: Checked + Key + Shown> is Checked {
   }
 }
 
-Map<K: Checked + Key + Shown, V: Checked> is Checked {
+Map<K: Checked + Key + Named, V: Checked> is Checked {
   fn has_nothing_to_check(self) -> Bool {
     @all((key, value) => key.has_nothing_to_check() and value.has_nothing_to_check())
   }

@@ -10,13 +10,24 @@ cd venue
 stet add "$package" venue/auctionsheet >/dev/null 2>&1
 
 cat >src/main.stet <<'END'
-import venue/auctionsheet { Band, Checked, Collar, Range, TickTable }
+import venue/auctionsheet { Band, Checked, Collar, Named, Range, StatedNeed, TickTable }
 
 data Segment { name: Text, ticks: TickTable, collar: Collar }
 
 Segment is Checked { collar as Range.at_most(20) }
 
 data Settings { segments: Set<Segment> }
+
+// These are what README.md says to write for an item that can't be printed.
+data Code { bytes: List<u8> }
+data Wanted { need: StatedNeed }
+data Others<T: Key> { by_table: Map<TickTable, Set<Code>>, wanted: Set<Wanted>, items: Set<T> }
+
+Wanted is Shown {
+  fn text(self) -> Text { @need.name }
+}
+
+Others<T: Checked + Key + Named> is Checked { items as Range.at_most(5) }
 
 fn review(segments: [Segment]) {
   problems = auctionsheet.check(Settings { segments: Set.of(segments) })
@@ -29,6 +40,9 @@ fn main() {
   sound = Segment { name: "main", ticks, collar: Collar { below: 5, above: 5 } }
   review([sound])
   review([sound, Segment { name: "small", ticks, collar: Collar { below: 5, above: 25 } }])
+
+  others = Others { by_table: Map.of_pairs([(ticks, Set<Code>())]), wanted: Set(), items: Set.of<Int?>([6]) }
+  for problem in auctionsheet.check(others) { Console.print("{problem}") }
 }
 END
 stet prove
@@ -38,4 +52,5 @@ diff - report <<'END'
 problems: 0
 problems: 1
 segments[Segment { name: "small", ticks: TickTable { bands: [Band { from: 0, to: none, tick: 1 }] }, collar: Collar { below: 5.0000, above: 25.0000 } }].collar.above: 25 is outside its range (20 or less)
+items[some(6)]: 6 is outside its range (5 or less)
 END

@@ -1,6 +1,6 @@
-// Whatever a list can hold, a Set can have as its items and a Map as its keys, and a path says which
-// one it means.
-import auctionsheet { Band, Checked, Collar, Range, TickTable }
+// Whatever a list can hold, a Set can have as its items and a Map as its keys, and a path says
+// which one it means.
+import auctionsheet { Band, Checked, Collar, Named, Range, TickTable }
 import type_parts { Optional }
 import ./helpers { report }
 
@@ -41,7 +41,8 @@ test "each of a Map's keys gives its value a path of its own" (
 ) {
   expect Set.of(paths(Map.of(names.keys(), name => (name, 6)))).size == names.size
 
-  of_values = paths(Map.of(tables.keys(), table => (table, 6))).filter(path => path.starts_with("held["))
+  of_values =
+    paths(Map.of(tables.keys(), table => (table, 6))).filter(path => path.starts_with("held["))
   expect Set.of(of_values).size == tables.size
 }
 
@@ -70,7 +71,7 @@ Lot is Shown {
 
 Noted is Checked { skip memo }
 
-fn expect_named_as_printed<K: Checked + Key + Copy + Shown>(key: K) {
+fn expect_named_as_printed<K: Checked + Key + Copy + Named + Shown>(key: K) {
   expect paths(Map.of_pairs([(key, 6)])) == ["held[{key}]"]
 }
 
