@@ -218,6 +218,6 @@ The rest is proved just for the sample records in proofs/, with their own ranges
 - That a field which the walk can't read stops the build. test/venue.sh tries that from another project, and runs a million bands.
 
 ## Limits
-Time and memory grow with the square of a record's depth. A thousand levels take milliseconds, but ten thousand take a second, so limit the depth when you read a record that contains itself from a file.
+Time and memory grow with the square of a record's depth. A thousand levels take milliseconds, but ten thousand take a second, so limit the depth when you read a record that contains itself from a file. A problem deep inside nested Maps or Sets costs more: with one at each of a thousand levels, a report takes about a fifth of a second.
 
 A survey's time depends on the number of bands, and not on the span's width or the count. 100,000 bands take about a fifth of a second, for each need.

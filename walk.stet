@@ -154,9 +154,7 @@ fn Place.field(self, name: Str, range: Range?) -> Place {
   Place { path: if @path.is_empty() { name } else { "{@path}.{name}" }, ranges }
 }
 
-fn Place.item(self, key: any Named) -> Place {
-  Place { path: "{@path}[{key.name_in_path()}]", ranges: @ranges }
-}
+fn Place.item(self, at: Int) -> Place { Place { path: "{@path}[{at}]", ranges: @ranges } }
 
 // A Map's key names a setting, so it needs no range, and those around the Map don't cover it. It
 // still has to meet the ranges that its own type declares.
@@ -207,8 +205,13 @@ spec fn is_sound(stands_for: TickTable?) -> Bool {
   if stands_for is some(ticks) { ticks.is_well_formed() }
 }
 
+// A key's name may hold a whole table, which is too long to copy into the path of each part. So the
+// parts' paths start at the bracket after it, and the rest is only added to those that are found.
 fn Place.check_item(self, key: any Named, item: any Checked) -> List<Finding> {
-  @item(key).check(item)
+  Place { path: "]", ranges: @ranges }.check(item).map(finding => {
+    path = "{@path}[{key.name_in_path()}{finding.problem.path}"
+    Finding { problem: Problem { path, fault: finding.problem.fault }, band: finding.band }
+  })
 }
 
 fn Place.check_items<T: Checked>(self, items: [T]) -> List<Finding> {
@@ -224,7 +227,7 @@ fn Place.check_items<T: Checked>(self, items: [T]) -> List<Finding> {
 
 // A list of Bands is a table by itself, so its Bands need no other to account for them.
 fn Place.check_listed(self, at: Int, item: any Checked) -> List<Finding> {
-  if item.as_band() is some(band) { @item(at).check_band(band) } else { @check_item(at, item) }
+  if item.as_band() is some(band) { @item(at).check_band(band) } else { @item(at).check(item) }
 }
 
 fn table_of<T: Checked>(items: [T]) -> TickTable? {

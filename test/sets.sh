@@ -14,7 +14,7 @@ import venue/auctionsheet { Band, Checked, Collar, Named, Range, StatedNeed, Tic
 
 data Segment { name: Text, ticks: TickTable, collar: Collar }
 
-Segment is Checked { collar as Range.at_most(20) }
+Segment is Checked { ticks as Range.at_most(5), collar as Range.at_most(20) }
 
 data Settings { segments: Set<Segment> }
 
@@ -41,16 +41,21 @@ fn main() {
   review([sound])
   review([sound, Segment { name: "small", ticks, collar: Collar { below: 5, above: 25 } }])
 
+  // This would take hours if each tick's path had a copy of its segment's name.
+  bands = List.filled_by(1_000_000, at => Band { from: at, to: at + 1, tick: 1 })
+  review([Segment { ..sound, ticks: TickTable { bands } }])
+
   others = Others { by_table: Map.of_pairs([(ticks, Set<Code>())]), wanted: Set(), items: Set.of<Int?>([6]) }
   for problem in auctionsheet.check(others) { Console.print("{problem}") }
 }
 END
 stet prove
 stet build -o review
-./review >report
+timeout 60 ./review >report
 diff - report <<'END'
 problems: 0
 problems: 1
 segments[Segment { name: "small", ticks: TickTable { bands: [Band { from: 0, to: none, tick: 1 }] }, collar: Collar { below: 5.0000, above: 25.0000 } }].collar.above: 25 is outside its range (20 or less)
+problems: 0
 items[some(6)]: 6 is outside its range (5 or less)
 END
