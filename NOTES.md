@@ -21,6 +21,7 @@
 14. Where the day's limits are accepted and cut nothing off, `limited_prices` gives the same answer as `prices`.
 15. One band of a table never accounts for two kept Bands.
 16. Pricing within the day's limits blames the limits exactly when the collar has a valid price and none is within them.
+17. A condition that isn't a range never counts as one.
 
 ## Other rules
 - Ticks count from zero: a band from 102 with a tick of 5 has the prices 105, 110 and so on, and not 102 or 107. A band that doesn't start on a multiple of its tick passes, even if it has no valid price at all.
@@ -36,7 +37,7 @@
 - A range of the wrong kind is a problem, such as seconds on a count, a number on a Duration, or any limit on a Text, a Bool, a Char, a Moment, a date, a month, a time of day, a variant whose cases all hold nothing, or one such case. `or_left_out` doesn't make it suit them.
 - A list of Bands inside a type that gives a `tick_table` still has to be a table by itself, so a fault may be listed for both.
 - A Map's key needs no range, and a range on the Map doesn't cover it. It's checked in every other way, under a path such as `limits.keys[KEY].level`, so a key that the walk can't read stops the build.
-- The bounds of an integer type such as u8 or Size aren't a declared range. Nor is a `where` condition that joins a range to something else with `and`.
+- The bounds of an integer type such as u8 or Size aren't a declared range. A `where` that spells them out is, as in `it <= Int.max_value()`.
 - Integers and Decimals are compared exactly. A float is compared with the F64 nearest to each bound, and NaN meets no bound. An F32 counts as the decimal that it prints as.
 - A float that's written as its bound is inside the range. So a float can pass while it's beyond a bound by less than one step of its precision, as the F32 1,073,741,824 does under "1,073,741,800 or less".
 - A time that's kept as a count, such as a `UnixSeconds` or a `NanoDuration`, is a number, and its range is in that count's unit. A `UnixSeconds` or a `UnixMilliseconds` passes with no range, since its own `where` counts as one.

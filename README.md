@@ -51,10 +51,30 @@ Prices are Ints, in the venue's smallest unit. A `Band` runs from `from` up to b
 ## Declaring ranges
 A record's `is Checked` line gives each field `Range.between(low, high)`, `Range.at_least(low)`, `Range.at_most(high)` or `Range.unlimited()`. Both ends are included. Bounds are Ints, Durations or Decimals, so write a fraction as `Percent(0.5)` or with a Decimal of your own.
 
-- **Every number and Duration needs a range,** and is a problem without one. A range in a `where`, such as `Int where 0 <= it <= 9`, counts too, though a value outside it can't be made at all, so it never shows in a report.
+- **Every number and Duration needs a range,** and is a problem without one. A range in a `where`, such as `Int where 0 <= it <= 9`, counts too if it's spelled as below, though a value outside it can't be made at all, so it never shows in a report.
 - **A range covers all that's inside its field:** a list's items, a Map's values, both sides of a `Collar`, or the tick sizes of a `TickTable` (which needs no range). A value has to meet every range that covers it. A Map's keys have to meet just the ranges that their own types declare.
 - **The walk goes through** records, tuples, variants, optionals, lists, arrays, Sets, Maps, Boxes, and refined and distinct types. It checks integers of up to 64 bits, Decimals, floats and Durations. Texts, Bools, Chars, dates, times of day and Moments need no range, and a limit on one is a problem.
 - **Any other field stops the build.** Write `skip field` in the line to have the walk pass over it. A record with private fields also says `may read` there.
+
+### Ranges in a `where`
+A condition counts as a range on `it`, or on one of the record's own fields, in just these spellings:
+- **The setting is compared with one end or two,** by `<`, `<=`, `>` or `>=`, as in `it <= top` or `Percent(0.5) <= it <= Percent(20)`. Put a space on each side of a sign, and none inside an end. Each end is one of these:
+  - a number or a duration that's written out
+  - a constant's name, such as `top` or `limits.top`
+  - a call that's given nothing or one of those two, such as `Int.max_value()` or `Percent(0.5)`
+- **`it is 1..=5` or `it is 1..6`,** with both numbers written out.
+- **Several of those on the same setting,** joined by `and`.
+- **A comparison whose ends Stet works out by itself,** in which `==`, parentheses and any spacing count too. Each end has to be written out, or be whole-number arithmetic such as `most + 1`, or a constant that's set to one of those.
+
+Any other condition isn't counted, even if it does amount to a range. Declaring the range on the field always works, or else:
+
+| Instead of | Write |
+|-|-|
+| `it <= 2 * 5m` or `it <= Percent(most + 1)` | `it <= longest`, after `const longest = 2 * 5m` |
+| `0 <= low <= high <= 9` | `0 <= low <= 9, 0 <= high <= 9, low <= high` |
+| `0 <= it <= 9 and it != 7` | `0 <= it <= 9, it != 7` |
+| `0 <= it.most <= 3` | `0 <= most <= 3`, on the record that has `most` |
+| `0 <= collar.below <= 20` | `collar as Range.between(0, 20)`, in the record's line |
 
 ### Sets and Maps
 A path names a Set's item or a Map's key as it prints, as in `limits[close]` or `segments[Segment { name: "small", … }].collar.above`. Tables and optionals can be items and keys too, and an optional is named `none` or `some(close)`. For shorter paths, give your record a line for `Shown` whose text tells it from the others.
@@ -211,7 +231,7 @@ The rest is proved just for the sample records in proofs/, with their own ranges
 - That a case with nothing to check passes under `or_left_out`, or under a range on the case itself.
 - Needs that are stated by another kind of type than a record, or anywhere but at the top of a sheet or in a list.
 - How long a survey takes. test/needs.sh times 100,000 bands, with a huge span and a huge count.
-- Records that contain themselves, private and skipped fields, and which `where` conditions count as a range.
+- Records that contain themselves, private and skipped fields, and which `where` conditions count as a range. Drawn conditions test that one which is counted from its spelling has an end, has no holes and depends on no other field.
 - What a report says: its paths, its messages, their numbers and their order, and which faults a bad table is said to have.
 - Which types can be a Set's items or a Map's keys, and that their paths tell them apart.
 - The words of a refusal.

@@ -1,11 +1,12 @@
 // The walk through a venue's settings record.
 
 import time { Date, TimeOfDay, YearMonth }
-import type_parts { Array, Optional, Rule, Slice }
+import type_parts { Array, Optional, Slice }
 import ./collar { Collar, CollarError, Need, Percent, SideSurvey, Stretch, SurveyError }
 import ./names { Named }
 import ./ranges { Amount, Range, steps_in }
 import ./ticks { Band, TableFault, TickTable }
+import ./wheres { has_range }
 
 // The path leads from the record to the setting, as in "extension.longest".
 pub data Problem { path: Text, fault: Fault }
@@ -163,11 +164,7 @@ fn Place.keys(self) -> Place {
 }
 
 // No value can break its type's `where`, so a range there needs no test, but it counts as declared.
-fn Place.under(self, rules: [Rule], part: Str) -> Place {
-  is_ranged = rules.any(rule => {
-    rule.range is some(range) and range.part == part and range.unit == :number
-  })
-
+fn Place.under(self, is_ranged: Bool) -> Place {
   Place { ..self, has_where_range: @has_where_range or is_ranged }
 }
 
@@ -502,7 +499,7 @@ every record of Checked is Checked {
     var findings = List<Finding>()
     for part<F> in Self {
       name = name_of(part.name, part.index)
-      inner = place.field(name, part.note).under(Self.facts.rules, part.name)
+      inner = place.field(name, part.note).under(ranged_fields<Self>.has(part.name))
       findings.append(inner.check(self[part]))
     }
 
@@ -522,7 +519,7 @@ every wrapper of Checked is Checked {
   fn visit(self, place: Place) -> List<Finding> {
     var findings = List<Finding>()
     for part<F> in Self {
-      findings.append(place.under(Self.facts.rules, "").check(self[part]))
+      findings.append(place.under(wraps_range<Self>).check(self[part]))
     }
 
     findings
@@ -563,6 +560,16 @@ every variant of Checked is Checked {
 
     findings
   }
+}
+
+// These are constants, so that a `where` is read once, when the program is built.
+const wraps_range<W: wrapper of Checked>: Bool = has_range(W.facts.rules, "", [])
+const ranged_fields<R: record of Checked>: List<Str> = find_ranged_fields<R>()
+
+fn find_ranged_fields<R: record of Checked>() -> List<Str> {
+  var fields = copy R.facts.skipped
+  for part<F> in R { fields.push(part.name) }
+  fields.filter(field => has_range(R.facts.rules, field, fields))
 }
 
 // If none of its cases holds a value, a variant is just a choice of names.

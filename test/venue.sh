@@ -12,13 +12,14 @@ stet add "$package" venue/auctionsheet >/dev/null 2>&1
 # The package's claims mustn't get in the way of a venue's proofs, even if its record is wide and
 # contains itself. Then the built program has to find one slip at the end of each huge list.
 cat >src/main.stet <<END
-import venue/auctionsheet { Band, Checked, Range, TickTable }
+import venue/auctionsheet { Band, Checked, Percent, Range, TickTable }
 
 data Wide {
 $(seq -f '  limit%g: Int = 1,' 100)
 }
 
 type Cap = uncapped | capped(Int)
+type Trigger = Percent where Percent(0.5) <= it <= Percent(20)
 
 data Kept { opening: Map<Int, Band>, closing: Map<Int, Band> }
 
@@ -34,6 +35,7 @@ data Settings {
   pauses: List<Int?>,
   wide: Wide,
   others: Map<Text, Settings>,
+  trigger: Trigger = 5,
 }
 
 Settings is Checked {

@@ -1,5 +1,5 @@
 // Which conditions in a `where` count as a declared range.
-import auctionsheet { Checked, Percent, Range }
+import auctionsheet { Checked, Collar, Percent, Range }
 import ./helpers { report }
 
 type Trigger = Percent where Percent(0.5) <= it <= Percent(20)
@@ -100,12 +100,14 @@ test "nor does one that looks like a range, or whose end is another setting" {
 data Extensions { count: Int }
 type Few = Extensions where 0 <= it.count <= 3
 data Span { low: Int, high: Int } where 0 <= low <= high <= 9
+data Sided { collar: Collar } where 0 <= collar.below <= 20
 type Doubled = Duration where it <= 2 * 5m
 
 data Spelled { low: Int, high: Int } where 0 <= low <= 9, 0 <= high <= 9, low <= high
 
 test "the spellings that README.md rules out stay refused" {
   expect report_on<Few>(Extensions { count: 1 }) == ["count: no range is declared"]
+  expect report(Sided { collar: Collar { below: 1, above: 1 } }).size == 2
   expect report_on<Doubled>(1m) == ["no range is declared"]
   expect report(Span { low: 1, high: 2 })
     == ["low: no range is declared", "high: no range is declared"]
