@@ -200,10 +200,7 @@ proof fn no_band_is_repeated(ticks: TickTable, band: Band, end: Int) {
   require ticks.is_well_formed(), 0 <= end <= ticks.bands.size
   claim ticks.bands[..end].count(given => given == band) <= 1
 
-  if end > 0 {
-    no_band_is_repeated(ticks, band, end - 1)
-    prove every at in 0..end - 1 { ticks.bands[at].from < ticks.bands[end - 1].from }
-  }
+  if end > 0 { no_band_is_repeated(ticks, band, end - 1) }
 }
 
 pub data Tier { level: Int }
