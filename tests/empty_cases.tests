@@ -33,6 +33,17 @@ test "a case that holds a count passes either way" {
   expect report(Waivable { cap }) == []
 }
 
+data Outer { inner: Strict<Cap> }
+
+Outer is Checked { inner as Range.at_most(9) }
+
+test "an empty case is reported for each range that covers it, the outer one first" {
+  expect report(Outer { inner: Strict { cap: :waived([]) } }) == [
+    "inner.cap.waived: it's left out, which its range (9 or less) doesn't allow",
+    "inner.cap.waived: it's left out, which its range (0 to 3) doesn't allow",
+  ]
+}
+
 type OwnCap = capped(Int) | stepped(List<Int>)
 
 OwnCap is Checked { stepped as Range.between(0, 3) }

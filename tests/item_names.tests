@@ -1,6 +1,6 @@
 // Whatever a list can hold, a Set can have as its items and a Map as its keys, and a path says
 // which one it means.
-import auctionsheet { Band, Checked, Collar, Named, Range, TickTable }
+import auctionsheet { Band, Checked, Collar, Named, Need, Range, StatedNeed, TickTable }
 import type_parts { Optional }
 import ./helpers { report }
 
@@ -91,4 +91,57 @@ test "a key that can be printed is named as it prints" (
   expect_named_as_printed(noted.side)
   expect_named_as_printed(pair)
   expect_named_as_printed(90s)
+}
+
+data Market { name: Text, ticks: TickTable, collar: Collar }
+data Venue { segments: Set<Market> }
+
+Market is Shown {
+  fn text(self) -> Text { @name }
+}
+
+Market is Checked {
+  collar as Range.at_most(20)
+
+  fn needs(self) -> List<StatedNeed>? {
+    need = Need { first: 100, last: 1_000, ticks: 1 }
+    [StatedNeed { name: "auction", collar: @collar, table: @ticks, need }]
+  }
+}
+
+test "an item with a line for Shown is named by it, in the paths of its fields and its needs" {
+  ticks = TickTable { bands: [Band { from: 0, to: 100, tick: 1 }, Band { from: 100, tick: 5 }] }
+  segments = Set.of([
+    Market { name: "main", ticks, collar: Collar { below: 5, above: 5 } },
+    Market { name: "small", ticks, collar: Collar { below: 4, above: 25 } },
+  ])
+
+  expect report(Venue { segments }) == [
+    "segments[small].collar.above: 25 is outside its range (20 or less)",
+    "segments[small].auction.below: too little room at references 105 to 120 (ticks needed: 1, least percentage: 4.762)",
+  ]
+}
+
+data Tier { level: Int }
+data Limits<T> { limits: T }
+
+Tier is Checked { level as Range.between(1, 3) }
+Limits<T: Checked> is Checked { limits as Range.between(0, 3) }
+
+test "a path names each key on the way through nested Maps" {
+  by_tier = Map.of_pairs<Tier, List<Int>>([(Tier { level: 4 }, [3, 4])])
+  limits = Map.of_pairs<Text, Map<Tier, List<Int>>>([("open", by_tier)])
+  expect report(Limits { limits }) == [
+    `limits[open].keys[Tier { level: 4 }].level: 4 is outside its range (1 to 3)`,
+    `limits[open][Tier { level: 4 }][1]: 4 is outside its range (0 to 3)`,
+  ]
+}
+
+test "a key goes into a path as it is, even if it's empty or has a bracket or a line break" {
+  limits = Map.of_pairs<Text, Int>([("", 4), ("a]", 5), ("a\nb", 6)])
+  expect report(Limits { limits }) == [
+    "limits[]: 4 is outside its range (0 to 3)",
+    "limits[a]]: 5 is outside its range (0 to 3)",
+    "limits[a\nb]: 6 is outside its range (0 to 3)",
+  ]
 }

@@ -141,3 +141,35 @@ test "the Bands that are reported are just those that no table has left" (plan: 
     auctionsheet.check(Sheet { nest }).filter(problem => problem.fault is :band_outside_table)
   expect strays.map(problem => problem.path) == model.strays
 }
+
+data Keyed { names: Map<Band, Text>, gives_table: Bool }
+
+Keyed is Checked {
+  fn tick_table(self) -> TickTable? {
+    if @gives_table { TickTable { bands: @names.keys() } } else { none }
+  }
+}
+
+test "a Band that's a Map's key is kept too" {
+  names = Map.of_pairs<Band, Text>([(low, "low"), (high, "high")])
+  expect report(Keyed { names, gives_table: true }) == []
+  expect report(Keyed { names, gives_table: false }) == [
+    `names.keys[Band { from: 0, to: some(100), tick: 1 }]: this band isn't in a tick table`,
+    `names.keys[Band { from: 100, to: none, tick: 5 }]: this band isn't in a tick table`,
+  ]
+}
+
+data WithSpare { bands: Set<Band>, spare: Band? }
+
+WithSpare is Checked {
+  bands as Range.at_least(0)
+  spare as Range.at_least(0).or_left_out()
+
+  fn tick_table(self) -> TickTable? { TickTable { bands: @bands.keys() } }
+}
+
+test "a Set's Bands use up the table, so an equal Band after them is reported" {
+  bands = Set.of([low, high])
+  expect report(WithSpare { bands, spare: none }) == []
+  expect report(WithSpare { bands, spare: high }) == ["spare: this band isn't in a tick table"]
+}

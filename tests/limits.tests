@@ -76,6 +76,15 @@ test "limits that leave the collar no valid price get the blame, and never give 
     == "none of the collar's valid prices is within the day's limits"
 }
 
+test "where a table ends, the limits get the blame only if the collar has a valid price" {
+  ending = TickTable { bands: [Band { from: 0, to: 10_000, tick: 5 }] }
+  expect answer(around(5), ending, 10_400, DayLimits {}) == "9880 to 9995"
+  expect answer(around(5), ending, 10_400, DayLimits { floor: 10_000 })
+    == "none of the collar's valid prices is within the day's limits"
+  expect answer(around(5), ending, 11_000, DayLimits { floor: 10_000 })
+    == "no valid tick fits inside the collar"
+}
+
 test "limits that are negative or backwards are refused" {
   limits = each(
     DayLimits { floor: 10_200, ceiling: 9_800 },

@@ -129,6 +129,12 @@ test "a need that's refused doesn't stop the later ones, even if they share its 
   ]
 }
 
+test "a need's name goes into a path as it is, even if it's empty or starts with a dot" {
+  sheet = Stating { stated: [StatedNeed { ..tight, name: "" }, StatedNeed { ..tight, name: ".a" }] }
+  expect paths(sheet) == ["below", ".a.below"]
+  expect paths([sheet]) == ["[0]..below", "[0]..a.below"]
+}
+
 data Holder<T> { held: T }
 
 Holder<T: Checked> is Checked { held as Range.between(1, 3) }

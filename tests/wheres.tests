@@ -113,3 +113,24 @@ test "the spellings that README.md rules out stay refused" {
     == ["low: no range is declared", "high: no range is declared"]
   expect report(Spelled { low: 1, high: 2 }) == []
 }
+
+type Digit = Int where 0 <= it <= Int(9)
+
+data Digits { one: Digit, maybe: Digit?, list: List<Digit>, map: Map<Text, Digit>, plain: Int }
+
+test "a type's range counts wherever that type is kept, and nowhere else" {
+  map = Map.of_pairs<Text, Digit>([("open", 4)])
+  expect report(Digits { one: 1, maybe: 2, list: [3], map, plain: 5 })
+    == ["plain: no range is declared"]
+}
+
+const last_list: List<Int> = [5]
+const last_pair = (5, 5)
+
+data Wholes { list: List<Int>, pair: (Int, Int) } where list <= last_list, pair <= last_pair
+
+test "a range on a whole list or tuple doesn't count for its parts, which it doesn't limit" {
+  paths: List<Text> = ["list[0]", "list[1]", "pair.0", "pair.1"]
+  expect report(Wholes { list: [1, 99], pair: (1, 99) })
+    == paths.map(path => "{path}: no range is declared")
+}
