@@ -8,6 +8,7 @@ must terminate
 
 import ./collar
 import ./names
+import ./problems
 import ./ranges
 import ./ticks
 import ./walk
@@ -32,8 +33,8 @@ pub type Side = collar.Side  // For a venue's own claims about room.
 
 pub type Range = ranges.Range
 pub type StatedNeed = walk.StatedNeed
-pub type Problem = walk.Problem
-pub type Fault = walk.Fault
+pub type Problem = problems.Problem
+pub type Fault = problems.Fault
 pub trait Checked = walk.Checked
 pub trait Named = names.Named  // For a venue's code that's generic in a Set's item or a Map's key.
 
