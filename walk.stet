@@ -5,15 +5,14 @@ part kinds/scalars, kinds/collections, kinds/declared, kinds/auction
 import time { Date, TimeOfDay, YearMonth }
 import type_parts { Array, Optional, Slice }
 import ./collar { Collar, Need, Percent, SideSurvey }
+import ./findings {
+  Finding, account_for, at_index, at_key, count_on, in_field, in_part, problems_of,
+}
 import ./names { Named }
-import ./problems { Fault, Problem }
+import ./problems { Problem }
 import ./ranges { Amount, Range, steps_in }
 import ./ticks { Band, TickTable }
 import ./wheres { has_range }
-
-// A problem as the walk holds it. One that has a `band` says that this Band isn't in a table, and
-// stands unless a table further out accounts for it.
-internal type Finding { problem: Problem, band: Band? = none }
 
 // A need as a record states it, with the collar and the table that have to meet it.
 pub data StatedNeed { name: Text, collar: Collar, table: TickTable, need: Need }
@@ -48,10 +47,10 @@ pub trait Checked reads {
 
 // Where the walk is. A range covers all that's inside the field that declares it, so several may
 // apply at once.
-internal type Place { path: Text = "", ranges: List<Range> = [], has_where_range: Bool = false }
+internal type Place { ranges: List<Range> = [], has_where_range: Bool = false }
 
 internal fn problems_in(settings: any Checked) -> List<Problem> {
-  Place {}.check(settings).map(finding => finding.problem)
+  problems_of(Place {}.check(settings))
 }
 
 // A value of any kind may stand for a table or state needs, so those are checked from here and not
@@ -59,104 +58,53 @@ internal fn problems_in(settings: any Checked) -> List<Problem> {
 fn Place.check(self, value: any Checked) -> List<Finding> {
   findings = @check_settings(value)
   needs = value.needs() else return findings
-  findings + @check_needs(needs)
+  findings + check_needs(needs)
 }
 
 fn Place.check_settings(self, value: any Checked) -> List<Finding> {
   ticks = value.tick_table() else return value.visit(self)
-  @check_table(ticks) + account_for(value.visit(self), ticks.bands)
+  check_table(ticks) + account_for(value.visit(self), ticks.bands)
 }
 
-// Each of a table's bands clears the first finding on an equal Band, and no other. The tables
-// inside this one have had their turn, so a Band belongs to the nearest table that has it to spare.
-fn account_for(findings: [Finding], bands: [Band]) -> List<Finding> {
-  claim every band: Band {
-    count_on(result, band) == max(0, count_on(findings, band) - bands.count(given => given == band))
-  }
-
-  claim count_on(result, none) == count_on(findings, none)
-  claim result.is_empty() == every finding in findings {
-    finding.band is some(band) and count_on(findings, band) <= bands.count(given => given == band)
-  }
-
-  var spare = Map<Band, Int>()
-  for at, band in bands {
-    invariant every other: Band {
-      (spare.get(other) else 0) == bands[..at].count(given => given == other)
-    }
-
-    spare.increment(band)
-  }
-
-  var standing = List<Finding>()
-  for at, finding in findings {
-    invariant every band: Band {
-      (spare.get(band) else 0)
-        == max(0, bands.count(given => given == band) - count_on(findings[..at], band))
-    }
-
-    invariant every band: Band {
-      count_on(standing, band)
-        == max(0, count_on(findings[..at], band) - bands.count(given => given == band))
-    }
-
-    invariant count_on(standing, none) == count_on(findings[..at], none)
-
-    if finding.band is some(band) and edit spare.get(band) is some(count) and count > 0 {
-      count -= 1
-    } else {
-      standing.push(finding)
-    }
-  }
-
-  standing
-}
-
-spec fn count_on(findings: [Finding], band: Band?) -> Int {
-  findings.count(finding => finding.band == band)
-}
-
-fn Place.field(self, name: Str, range: Range?) -> Place {
+// A part of a value is covered by the value's ranges, and by any that's declared on the part. A
+// range in a `where` isn't passed on, since it compares the value as a whole: a list that's at most
+// [5] may still be [1, 99].
+fn Place.part(self, range: Range? = none) -> Place {
   var ranges = @ranges
   if range is some(declared) { ranges.push(declared) }
-  Place { path: if @path.is_empty() { name } else { "{@path}.{name}" }, ranges }
+  Place { ranges }
 }
-
-fn Place.item(self, at: Int) -> Place { Place { path: "{@path}[{at}]", ranges: @ranges } }
 
 // No value can break its type's `where`, so a range there needs no test, but it counts as declared.
 fn Place.under(self, is_ranged: Bool) -> Place {
   Place { ..self, has_where_range: @has_where_range or is_ranged }
 }
 
-fn Place.finding(self, fault: Fault) -> Finding {
-  Finding { problem: Problem { path: @path, fault } }
-}
-
 fn Place.check_amount(self, amount: Amount) -> List<Finding> {
   claim result.is_empty()
     == ((@ranges.size > 0 or @has_where_range) and every range in @ranges { range.allows(amount) })
 
-  claim every finding in result { finding.band is none }  // So no table can clear one.
+  claim every band: Band { count_on(result, band) == 0 }  // So no table can clear one.
+  claim count_on(result, none) == result.size
 
-  if @ranges.is_empty() and not @has_where_range { return [@finding(:no_range)] }
+  if @ranges.is_empty() and not @has_where_range { return [Finding.of(:no_range)] }
   var findings = List<Finding>()
   for range in @ranges {
     match range.includes(amount) {
       some(true) => {}
-      some(false) => findings.push(@finding(:out_of_range("{amount}", range)))
-      none => findings.push(@finding(:unsuitable_range(range)))
+      some(false) => findings.push(Finding.of(:out_of_range("{amount}", range)))
+      none => findings.push(Finding.of(:unsuitable_range(range)))
     }
   }
 
   findings
 }
 
-fn Place.check_table(self, stands_for: TickTable?) -> List<Finding> {
+fn check_table(stands_for: TickTable?) -> List<Finding> {
   claim result.is_empty() == is_sound(stands_for)
 
   ticks = stands_for else return []
-  ticks.faults().map(fault => @finding(:bad_table(fault)))
+  ticks.faults().map(fault => Finding.of(:bad_table(fault)))
 }
 
 spec fn is_sound(stands_for: TickTable?) -> Bool {
@@ -168,7 +116,7 @@ fn Place.check_label(self) -> List<Finding> {
   claim result.is_empty() == every range in @ranges { range == Range.unlimited() }
 
   limits = @ranges.filter(range => range != Range.unlimited())
-  limits.map(range => @finding(:unsuitable_range(range)))
+  limits.map(range => Finding.of(:unsuitable_range(range)))
 }
 
 // A setting that's left out may mean "off" or "no limit", and the package can't tell which.
@@ -176,29 +124,27 @@ fn Place.check_left_out(self) -> List<Finding> {
   claim result.is_empty() == every range in @ranges { range.allows_left_out }
 
   broken = @ranges.filter(range => not range.allows_left_out)
-  broken.map(range => @finding(:left_out(range)))
+  broken.map(range => Finding.of(:left_out(range)))
 }
 
-fn Place.check_needs(self, needs: [StatedNeed]) -> List<Finding> {
+fn check_needs(needs: [StatedNeed]) -> List<Finding> {
   claim result.is_empty() == every stated in needs { stated.is_met() }
 
   var findings = List<Finding>()
-  for stated in needs {
-    findings.append(@field(stated.name, none).check_need(stated))
-  }
+  for stated in needs { findings.append(in_field(stated.name, check_need(stated))) }
 
   findings
 }
 
-fn Place.check_need(self, stated: StatedNeed) -> List<Finding> {
+fn check_need(stated: StatedNeed) -> List<Finding> {
   claim result.is_empty() == stated.is_met()
 
   survey = stated.collar.survey(stated.table, stated.need) catch error {
-    return [@finding(:survey_refused(error))]
+    return [Finding.of(:survey_refused(error))]
   }
 
-  @field("below", none).check_room(survey.below, stated.need)
-    + @field("above", none).check_room(survey.above, stated.need)
+  in_field("below", check_room(survey.below, stated.need))
+    + in_field("above", check_room(survey.above, stated.need))
 }
 
 pub spec fn StatedNeed.is_met(self) -> Bool {
@@ -210,6 +156,8 @@ pub spec fn StatedNeed.is_met(self) -> Bool {
     and @collar.meets(@table, @need)
 }
 
-fn Place.check_room(self, side: SideSurvey, need: Need) -> List<Finding> {
-  side.stretches.map(stretch => @finding(:too_little_room(stretch, need.ticks, side.least_percent)))
+fn check_room(side: SideSurvey, need: Need) -> List<Finding> {
+  side.stretches.map(
+    stretch => Finding.of(:too_little_room(stretch, need.ticks, side.least_percent))
+  )
 }

@@ -12,10 +12,9 @@ TickTable is Checked {
         every range in place.ranges { range.allows_steps(steps_in(band.tick)) }
       })
 
-    var findings = place.check_table(self)
+    findings = check_table(self)
     if place.ranges.is_empty() { return findings }
-    for at, band in @bands { findings.append(place.check_tick(at, band.tick)) }
-    findings
+    findings + in_field("bands", place.check_ticks(@bands))
   }
 }
 
@@ -25,31 +24,37 @@ Band is Checked {
 
   fn as_band(self) -> Band? { self }
 
-  fn visit(self, place: Place) -> List<Finding> {
-    [Finding { ..place.finding(:band_outside_table), band: self }] + place.check_band(self)
-  }
+  fn visit(self, place: Place) -> List<Finding> { [Finding.of_kept(self)] + place.check_band(self) }
 }
 
 Collar is Checked {
   fn visit(self, place: Place) -> List<Finding> {
-    place.field("below", none).check_side(@below) + place.field("above", none).check_side(@above)
+    side = place.part()
+    in_field("below", side.check_side(@below)) + in_field("above", side.check_side(@above))
   }
 }
 
 fn Place.check_band(self, band: Band) -> List<Finding> {
-  var findings = @field("from", none).check(band.from)
+  inner = @part()
+  var findings = in_field("from", inner.check(band.from))
 
   // An open end is part of a table's form, and not a setting that's left out.
-  if band.to is some(end) { findings.append(@field("to", none).check(end)) }
-  findings + @field("tick", none).check(band.tick)
+  if band.to is some(end) { findings.append(in_field("to", @check(end))) }
+  findings + in_field("tick", inner.check(band.tick))
 }
 
-fn Place.check_tick(self, at: Int, tick: Int) -> List<Finding> {
-  @field("bands", none).item(at).field("tick", none).check(tick)
+fn Place.check_ticks(self, bands: [Band]) -> List<Finding> {
+  inner = @part()
+  var findings = List<Finding>()
+  for at, band in bands {
+    findings.append(at_index(at, in_field("tick", inner.check(band.tick))))
+  }
+
+  findings
 }
 
 // A negative percentage gives no prices, so it doesn't pass whatever its range allows.
 fn Place.check_side(self, percent: Percent) -> List<Finding> {
   findings = @check_amount(Amount.of_decimal(percent))
-  if percent < 0 { [@finding(:negative_percent)] + findings } else { findings }
+  if percent < 0 { [Finding.of(:negative_percent)] + findings } else { findings }
 }

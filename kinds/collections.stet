@@ -32,11 +32,12 @@ Set<T: Checked + Key + Named> is Checked {
   fn has_nothing_to_check(self) -> Bool { @all(item => item.has_nothing_to_check()) }
 
   fn visit(self, place: Place) -> List<Finding> {
-    claim every item in self { place.check_item(item, item) returns _ }
-    claim result.is_empty() == every item in self { place.check_item(item, item).is_empty() }
+    claim every item in self { place.part().check(item) returns _ }
+    claim result.is_empty() == every item in self { place.part().check(item).is_empty() }
 
+    inner = place.part()
     var findings = List<Finding>()
-    for item in self { findings.append(place.check_item(item, item)) }
+    for item in self { findings.append(at_key(item, inner.check(item))) }
     findings
   }
 }
@@ -47,17 +48,17 @@ Map<K: Checked + Key + Named, V: Checked> is Checked {
   }
 
   fn visit(self, place: Place) -> List<Finding> {
-    claim every key, _ in self { place.keys().check_item(key, key) returns _ }
-    claim every key, value in self { place.check_item(key, value) returns _ }
+    claim every key, _ in self { place_of_keys.check(key) returns _ }
+    claim every _, value in self { place.part().check(value) returns _ }
     claim result.is_empty() == every key, value in self {
-      place.keys().check_item(key, key).is_empty() and place.check_item(key, value).is_empty()
+      place_of_keys.check(key).is_empty() and place.part().check(value).is_empty()
     }
 
-    keys = place.keys()
+    inner = place.part()
     var findings = List<Finding>()
     for key, value in self {
-      findings.append(keys.check_item(key, key))
-      findings.append(place.check_item(key, value))
+      findings.append(in_field("keys", at_key(key, place_of_keys.check(key))))
+      findings.append(at_key(key, inner.check(value)))
     }
 
     findings
@@ -65,19 +66,19 @@ Map<K: Checked + Key + Named, V: Checked> is Checked {
 }
 
 fn Place.check_items<T: Checked>(self, items: [T]) -> List<Finding> {
-  claim every at, item in items { @check_listed(at, item) returns _ }
+  claim every item in items { @part().check_listed(item) returns _ }
   claim result.is_empty()
-    == (is_sound(table_of(items))
-      and every at, item in items { @check_listed(at, item).is_empty() })
+    == (is_sound(table_of(items)) and every item in items { @part().check_listed(item).is_empty() })
 
-  var findings = @check_table(table_of(items))
-  for at, item in items { findings.append(@check_listed(at, item)) }
+  inner = @part()
+  var findings = check_table(table_of(items))
+  for at, item in items { findings.append(at_index(at, inner.check_listed(item))) }
   findings
 }
 
 // A list of Bands is a table by itself, so its Bands need no other to account for them.
-fn Place.check_listed(self, at: Int, item: any Checked) -> List<Finding> {
-  if item.as_band() is some(band) { @item(at).check_band(band) } else { @item(at).check(item) }
+fn Place.check_listed(self, item: any Checked) -> List<Finding> {
+  if item.as_band() is some(band) { @check_band(band) } else { @check(item) }
 }
 
 fn table_of<T: Checked>(items: [T]) -> TickTable? {
@@ -90,15 +91,4 @@ fn table_of<T: Checked>(items: [T]) -> TickTable? {
 
 // A Map's key names a setting, so it needs no range, and those around the Map don't cover it. It
 // still has to meet the ranges that its own type declares.
-fn Place.keys(self) -> Place {
-  Place { ..@field("keys", none), ranges: [Range.unlimited()] }
-}
-
-// A key's name may hold a whole table, which is too long to copy into the path of each part. So the
-// parts' paths start at the bracket after it, and the rest is only added to those that are found.
-fn Place.check_item(self, key: any Named, item: any Checked) -> List<Finding> {
-  Place { path: "]", ranges: @ranges }.check(item).map(finding => {
-    path = "{@path}[{key.name_in_path()}{finding.problem.path}"
-    Finding { problem: problems.Problem { path, fault: finding.problem.fault }, band: finding.band }
-  })
-}
+const place_of_keys = Place { ranges: [Range.unlimited()] }

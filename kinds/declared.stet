@@ -14,9 +14,8 @@ every record of Checked is Checked {
   fn visit(self, place: Place) -> List<Finding> {
     var findings = List<Finding>()
     for part<F> in Self {
-      name = name_of(part.name, part.index)
-      inner = place.field(name, part.note).under(ranged_fields<Self>.has(part.name))
-      findings.append(inner.check(self[part]))
+      inner = place.part(part.note).under(ranged_fields<Self>.has(part.name))
+      findings.append(in_part(part.name, part.index, inner.check(self[part])))
     }
 
     findings
@@ -44,38 +43,47 @@ every wrapper of Checked is Checked {
 
 every variant of Checked is Checked {
   fn visit(self, place: Place) -> List<Finding> {
-    var findings = List<Finding>()
-    if not holds_values<Self>() { findings.append(place.check_label()) }
-    match self {
-      for case(values) => {
-        // A case with nothing to check leaves out the value that a range from outside is for.
-        var is_left_out = holds_values<Self>()
-        for part<F> in case {
-          is_left_out = is_left_out and values[part].has_nothing_to_check()
-        }
+    as_label: List<Finding> = if holds_values<Self>() { [] } else { place.check_label() }
+    left_out: List<Finding> = if is_left_out(self) { place.check_left_out() } else { [] }
+    as_label + in_field(case_name(self), left_out + place.check_case(self))
+  }
+}
 
-        if is_left_out {
-          findings.append(place.field(case.name, none).check_left_out())
-        }
+fn case_name<V: variant of Checked>(value: V) -> Str {
+  match value {
+    for case(_) => case.name
+  }
+}
 
-        if case.size == 0 {
-          // Its own range would limit nothing.
-          findings.append(Place { path: place.path }.field(case.name, case.note).check_label())
-        }
-
-        in_case = place.field(case.name, case.note)
-        for part<F> in case {
-          if case.size == 1 {
-            findings.append(in_case.check(values[part]))
-          } else {
-            findings.append(in_case.field(name_of(part.name, part.index), none).check(values[part]))
-          }
-        }
+// A case that holds nothing, or only empty things, lacks the value that an outer range is for.
+fn is_left_out<V: variant of Checked>(value: V) -> Bool {
+  match value {
+    for case(values) => {
+      for part<F> in case {
+        if not values[part].has_nothing_to_check() { return false }
       }
     }
-
-    findings
   }
+
+  holds_values<V>()
+}
+
+fn Place.check_case<V: variant of Checked>(self, value: V) -> List<Finding> {
+  var findings = List<Finding>()
+  match value {
+    for case(values) => {
+      // With no values, the case's own range would limit nothing.
+      if case.size == 0 { return Place {}.part(case.note).check_label() }
+
+      inner = @part(case.note)
+      for part<F> in case {
+        found = inner.check(values[part])
+        findings.append(if case.size == 1 { found } else { in_part(part.name, part.index, found) })
+      }
+    }
+  }
+
+  findings
 }
 
 // These are constants, so that a `where` is read once, when the program is built.
@@ -95,9 +103,4 @@ fn holds_values<V: variant of Checked>() -> Bool {
   }
 
   false
-}
-
-// The parts of a tuple, and often those of a case, have no names.
-fn name_of(name: Str, index: Int) -> Text {
-  if name.is_empty() { "{index}" } else { name }
 }

@@ -168,6 +168,10 @@ pub proof fn a_band_passes_only_as_part_of_a_sound_table(holder: Arbitrary) {
   claim if check(holder).is_empty() {
     band.tick > 0 and if band.to is some(end) { band.from < end }
   }
+
+  if holder.gives is some(ticks) {
+    prove ticks.bands.has(band) == (ticks.bands.count(given => given == band) > 0)
+  }
 }
 
 pub data Twofold { gives: TickTable, first: Band, second: Band }

@@ -35,6 +35,23 @@ fn review(segments: [Segment]) {
   for problem in problems { Console.print("{problem}") }
 }
 
+data Level { count: Int, inner: Map<Text, Level> }
+
+// Each count is a problem. This would take some 20 s if each Map rewrote every path that's under it.
+fn review_nested_maps() {
+  var level = Level { count: 1, inner: Map() }
+  for _ in 1..4_000 {
+    var inner = Map<Text, Level>()
+    inner["a"] = level
+    level = Level { count: 1, inner }
+  }
+
+  start = Clock.monotonic()
+  problems = auctionsheet.check(level)
+  took = Clock.monotonic() - start
+  Console.print("problems: {problems.size}, {if took < 4s { "in time" } else { "in {took}" }}")
+}
+
 fn main() {
   ticks = TickTable { bands: [Band { from: 0, tick: 1 }] }
   sound = Segment { name: "main", ticks, collar: Collar { below: 5, above: 5 } }
@@ -47,6 +64,7 @@ fn main() {
 
   others = Others { by_table: Map.of_pairs([(ticks, Set<Code>())]), wanted: Set(), items: Set.of<Int?>([6]) }
   for problem in auctionsheet.check(others) { Console.print("{problem}") }
+  review_nested_maps()
 }
 END
 stet prove
@@ -58,4 +76,5 @@ problems: 1
 segments[Segment { name: "small", ticks: TickTable { bands: [Band { from: 0, to: none, tick: 1 }] }, collar: Collar { below: 5.0000, above: 25.0000 } }].collar.above: 25 is outside its range (20 or less)
 problems: 0
 items[some(6)]: 6 is outside its range (5 or less)
+problems: 4000, in time
 END
