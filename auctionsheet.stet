@@ -8,6 +8,7 @@ must terminate
 
 import ./collar
 import ./names
+import ./needs
 import ./problems
 import ./ranges
 import ./ticks
@@ -32,7 +33,7 @@ pub type SurveyError = collar.SurveyError
 pub type Side = collar.Side  // For a venue's own claims about room.
 
 pub type Range = ranges.Range
-pub type StatedNeed = walk.StatedNeed
+pub type StatedNeed = needs.StatedNeed
 pub type Problem = problems.Problem
 pub type Fault = problems.Fault
 pub trait Checked = walk.Checked

@@ -4,18 +4,16 @@ part kinds/scalars, kinds/collections, kinds/declared, kinds/auction
 
 import time { Date, TimeOfDay, YearMonth }
 import type_parts { Array, Optional, Slice }
-import ./collar { Collar, Need, Percent, SideSurvey }
+import ./collar { Collar, Percent }
 import ./findings {
   Finding, account_for, at_index, at_key, count_on, in_field, in_part, problems_of,
 }
 import ./names { Named }
+import ./needs { StatedNeed, check_needs }
 import ./problems { Problem }
 import ./ranges { Amount, Range, steps_in }
 import ./ticks { Band, TickTable }
 import ./wheres { has_range }
-
-// A need as a record states it, with the collar and the table that have to meet it.
-pub data StatedNeed { name: Text, collar: Collar, table: TickTable, need: Need }
 
 // A type that the walk can go through. A record's line gives its fields their ranges.
 pub trait Checked reads {
@@ -125,39 +123,4 @@ fn Place.check_left_out(self) -> List<Finding> {
 
   broken = @ranges.filter(range => not range.allows_left_out)
   broken.map(range => Finding.of(:left_out(range)))
-}
-
-fn check_needs(needs: [StatedNeed]) -> List<Finding> {
-  claim result.is_empty() == every stated in needs { stated.is_met() }
-
-  var findings = List<Finding>()
-  for stated in needs { findings.append(in_field(stated.name, check_need(stated))) }
-
-  findings
-}
-
-fn check_need(stated: StatedNeed) -> List<Finding> {
-  claim result.is_empty() == stated.is_met()
-
-  survey = stated.collar.survey(stated.table, stated.need) catch error {
-    return [Finding.of(:survey_refused(error))]
-  }
-
-  in_field("below", check_room(survey.below, stated.need))
-    + in_field("above", check_room(survey.above, stated.need))
-}
-
-pub spec fn StatedNeed.is_met(self) -> Bool {
-  @table.is_well_formed()
-    and @collar.below >= 0
-    and @collar.above >= 0
-    and @need.is_sound()
-    and not @collar.contains(@need.last, Int.max_value() + 1)
-    and @collar.meets(@table, @need)
-}
-
-fn check_room(side: SideSurvey, need: Need) -> List<Finding> {
-  side.stretches.map(
-    stretch => Finding.of(:too_little_room(stretch, need.ticks, side.least_percent))
-  )
 }
