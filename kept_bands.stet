@@ -29,16 +29,16 @@ internal fn account_for(take findings: List<Finding>, bands: [Band]) -> List<Fin
   standing
 }
 
-// Returns the findings that still stand.
+// Crosses each kept Band off the spare ones, and returns the findings that still stand.
 fn use_up(edit spare: Map<Band, Int>, take findings: List<Finding>) -> List<Finding> {
-  proved require every band: Band { left(spare, band) >= 0 }
+  proved require every band: Band { spare_count(spare, band) >= 0 }
   claim terminates
   claim every band: Band {
-    left(spare, band) == max(0, left(old spare, band) - count_on(findings, band))
+    spare_count(spare, band) == max(0, spare_count(old spare, band) - count_on(findings, band))
   }
 
   claim every band: Band {
-    count_on(result, band) == max(0, count_on(findings, band) - left(old spare, band))
+    count_on(result, band) == max(0, count_on(findings, band) - spare_count(old spare, band))
   }
 
   claim count_on(result, none) == count_on(findings, none)
@@ -46,12 +46,13 @@ fn use_up(edit spare: Map<Band, Int>, take findings: List<Finding>) -> List<Find
   var standing = List<Finding>()
   for at, finding in take findings {
     invariant every band: Band {
-      left(spare, band) == max(0, left(old spare, band) - count_on((old findings)[..at], band))
+      spare_count(spare, band)
+        == max(0, spare_count(old spare, band) - count_on((old findings)[..at], band))
     }
 
     invariant every band: Band {
       count_on(standing, band)
-        == max(0, count_on((old findings)[..at], band) - left(old spare, band))
+        == max(0, count_on((old findings)[..at], band) - spare_count(old spare, band))
     }
 
     invariant count_on(standing, none) == count_on((old findings)[..at], none)
@@ -73,7 +74,7 @@ fn use_up(edit spare: Map<Band, Int>, take findings: List<Finding>) -> List<Find
   standing
 }
 
-spec fn left(spare: Map<Band, Int>, band: Band) -> Int { spare.get(band) else 0 }
+spec fn spare_count(spare: Map<Band, Int>, band: Band) -> Int { spare.get(band) else 0 }
 
 // The number of findings on this kept Band, in any group. With none, it's the number of faults.
 internal spec fn count_on(findings: [Finding], band: Band?) -> Int {

@@ -1,4 +1,5 @@
-// The walk through a venue's settings record.
+// The walk through a venue's settings record. It carries the ranges in, and brings findings out.
+// What it does at each kind of type is in kinds/.
 
 part kinds/scalars, kinds/collections, kinds/declared, kinds/auction
 
@@ -13,7 +14,7 @@ import ./needs { StatedNeed, check_needs }
 import ./problems { Problem }
 import ./ranges { Amount, Range, steps_in }
 import ./ticks { Band, TickTable }
-import ./wheres { has_range }
+import ./wheres { has_range_on_field, has_range_on_it }
 
 // A type that the walk can go through. A record's line gives its fields their ranges.
 pub trait Checked reads {
@@ -30,21 +31,21 @@ pub trait Checked reads {
   internal const is_band: Bool = false
   internal as_band(self) -> Band? uses nothing { none }
 
-  // True if there's nothing inside but empty collections and records. It's false of an absent
-  // optional and of any variant, since the walk reports those itself if they're left out.
-  internal has_nothing_to_check(self) -> Bool uses nothing { false }
+  // True if the value is made of nothing but empty collections and records, at any depth. An absent
+  // optional or a variant doesn't count, since the walk reports those itself if they're left out.
+  internal is_empty_throughout(self) -> Bool uses nothing { false }
 
   // Checks all but the type's tick_table and needs, so the walk calls it by way of Place.check.
   //
   // This has no claim on purpose. Each venue's release would have to prove it again for each of its
-  // own types, which takes a minute or fails on a wide record. The claims are on the steps below.
+  // own types, which takes a minute or fails on a wide record. The claims are on its steps.
   internal visit(self, place: Place) -> List<Finding> uses nothing
 
   else "Give a type of your own a line for Checked with `may read`, or else `skip` the field."
 }
 
-// Where the walk is. A range covers all that's inside the field that declares it, so several may
-// apply at once.
+// What covers the value that the walk has reached. A range covers all that's inside the field that
+// declares it, so several may apply at once. The outermost comes first.
 internal type Place { ranges: List<Range> = [], has_where_range: Bool = false }
 
 internal fn problems_in(settings: any Checked) -> List<Problem> {
@@ -54,12 +55,13 @@ internal fn problems_in(settings: any Checked) -> List<Problem> {
 // A value of any kind may stand for a table or state needs, so those are checked from here and not
 // by each kind's visit.
 fn Place.check(self, value: any Checked) -> List<Finding> {
-  findings = @check_settings(value)
+  findings = @check_with_own_table(value)
   needs = value.needs() else return findings
   findings + check_needs(needs)
 }
 
-fn Place.check_settings(self, value: any Checked) -> List<Finding> {
+// Checks the value, and any table that it gives, which accounts for the Bands that it keeps.
+fn Place.check_with_own_table(self, value: any Checked) -> List<Finding> {
   ticks = value.tick_table() else return value.visit(self)
   check_table(ticks) + account_for(value.visit(self), ticks.bands)
 }
@@ -74,7 +76,7 @@ fn Place.part(self, range: Range? = none) -> Place {
 }
 
 // No value can break its type's `where`, so a range there needs no test, but it counts as declared.
-fn Place.under(self, is_ranged: Bool) -> Place {
+fn Place.with_where(self, is_ranged: Bool) -> Place {
   Place { ..self, has_where_range: @has_where_range or is_ranged }
 }
 
@@ -82,7 +84,8 @@ fn Place.check_amount(self, amount: Amount) -> List<Finding> {
   claim result.is_empty()
     == ((@ranges.size > 0 or @has_where_range) and every range in @ranges { range.allows(amount) })
 
-  claim every band: Band { count_on(result, band) == 0 }  // So no table can clear one.
+  // Each finding is a fault and not a kept Band, so no table can clear one.
+  claim every band: Band { count_on(result, band) == 0 }
   claim count_on(result, none) == result.size
 
   if @ranges.is_empty() and not @has_where_range { return [Finding.of(:no_range)] }
@@ -98,15 +101,15 @@ fn Place.check_amount(self, amount: Amount) -> List<Finding> {
   findings
 }
 
-fn check_table(stands_for: TickTable?) -> List<Finding> {
-  claim result.is_empty() == is_sound(stands_for)
+fn check_table(given: TickTable?) -> List<Finding> {
+  claim result.is_empty() == is_well_formed_if_any(given)
 
-  ticks = stands_for else return []
+  ticks = given else return []
   ticks.faults().map(fault => Finding.of(:bad_table(fault)))
 }
 
-spec fn is_sound(stands_for: TickTable?) -> Bool {
-  if stands_for is some(ticks) { ticks.is_well_formed() }
+spec fn is_well_formed_if_any(given: TickTable?) -> Bool {
+  if given is some(ticks) { ticks.is_well_formed() }
 }
 
 // A name or a flag needs no range. One that has a range would seem to be checked when it isn't.

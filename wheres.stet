@@ -2,9 +2,17 @@
 
 import type_parts { Rule }
 
-// True if one of a type's rules is a range on this field, or on `it` if the field is "". `fields`
-// has to list them all, even those that are skipped.
-internal fn has_range(rules: [Rule], field: Str, fields: [Str]) -> Bool {
+// True if one of a wrapper's rules is a range on the value that it wraps.
+internal fn has_range_on_it(rules: [Rule]) -> Bool {
+  rules.any(rule => match rule.range {
+    some(range) => range.part.is_empty() and range.unit == :number  // It names no field.
+    none => spells_range(rule.source, "it", [])
+  })
+}
+
+// True if one of a record's rules is a range on this field. `fields` has to list them all, even
+// those that are skipped.
+internal fn has_range_on_field(rules: [Rule], field: Str, fields: [Str]) -> Bool {
   rules.any(rule => match rule.range {
     some(range) => range.part == field and range.unit == :number
     none => spells_range(rule.source, field, fields)
@@ -13,9 +21,9 @@ internal fn has_range(rules: [Rule], field: Str, fields: [Str]) -> Bool {
 
 // Stet only reports a range if it can work out the ends early, as it can't for `Percent(0.5)`. So
 // the others are read from their source, and each word of it has to be accounted for.
-fn spells_range(source: Str, field: Str, fields: [Str]) -> Bool {
+fn spells_range(source: Str, setting: Str, fields: [Str]) -> Bool {
   source.split_text(" and ").all(clause => {
-    words = clause.words().map(word => kind_of(word, field, fields))
+    words = clause.words().map(word => kind_of(word, setting, fields))
     words[..] is [:setting, :sign, :constant]
       | [:constant, :sign, :setting]
       | [:constant, :sign, :setting, :sign, :constant]
@@ -25,8 +33,8 @@ fn spells_range(source: Str, field: Str, fields: [Str]) -> Bool {
 
 type Word = setting | sign | constant | matches | span | other
 
-fn kind_of(word: Str, field: Str, fields: [Str]) -> Word {
-  if word.trim_prefix("@") == if field.is_empty() { "it" } else { field } { return :setting }
+fn kind_of(word: Str, setting: Str, fields: [Str]) -> Word {
+  if word.trim_prefix("@") == setting { return :setting }
   if word is "<" | "<=" | ">" | ">=" { return :sign }
   if word == "is" { return :matches }
   if word.cut_text("..") is (low, some(high)) {

@@ -4,7 +4,7 @@ part of walk
 
 // A table needs no range. If it has one, that limits the sizes of its ticks.
 TickTable is Checked {
-  fn has_nothing_to_check(self) -> Bool { @bands.is_empty() }
+  fn is_empty_throughout(self) -> Bool { @bands.is_empty() }
 
   fn visit(self, place: Place) -> List<Finding> {
     claim result.is_empty()

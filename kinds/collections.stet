@@ -3,7 +3,7 @@
 part of walk
 
 Optional<T: Checked> is Checked {
-  fn has_nothing_to_check(self) -> Bool { self is some(value) and value.has_nothing_to_check() }
+  fn is_empty_throughout(self) -> Bool { self is some(value) and value.is_empty_throughout() }
 
   fn visit(self, place: Place) -> List<Finding> {
     if self is some(value) { place.check(value) } else { place.check_left_out() }
@@ -11,25 +11,25 @@ Optional<T: Checked> is Checked {
 }
 
 List<T: Checked> is Checked {
-  fn has_nothing_to_check(self) -> Bool { @all(item => item.has_nothing_to_check()) }
+  fn is_empty_throughout(self) -> Bool { @all(item => item.is_empty_throughout()) }
 
-  fn visit(self, place: Place) -> List<Finding> { place.check_items(self) }
+  fn visit(self, place: Place) -> List<Finding> { place.check_list(self) }
 }
 
 Slice<T: Checked> is Checked {
-  fn has_nothing_to_check(self) -> Bool { @all(item => item.has_nothing_to_check()) }
+  fn is_empty_throughout(self) -> Bool { @all(item => item.is_empty_throughout()) }
 
-  fn visit(self, place: Place) -> List<Finding> { place.check_items(self) }
+  fn visit(self, place: Place) -> List<Finding> { place.check_list(self) }
 }
 
 Array<T: Checked, n> is Checked {
-  fn has_nothing_to_check(self) -> Bool { @all(item => item.has_nothing_to_check()) }
+  fn is_empty_throughout(self) -> Bool { @all(item => item.is_empty_throughout()) }
 
-  fn visit(self, place: Place) -> List<Finding> { place.check_items(self) }
+  fn visit(self, place: Place) -> List<Finding> { place.check_list(self) }
 }
 
 Set<T: Checked + Key + Named> is Checked {
-  fn has_nothing_to_check(self) -> Bool { @all(item => item.has_nothing_to_check()) }
+  fn is_empty_throughout(self) -> Bool { @all(item => item.is_empty_throughout()) }
 
   fn visit(self, place: Place) -> List<Finding> {
     claim every item in self { place.part().check(item) returns _ }
@@ -43,8 +43,8 @@ Set<T: Checked + Key + Named> is Checked {
 }
 
 Map<K: Checked + Key + Named, V: Checked> is Checked {
-  fn has_nothing_to_check(self) -> Bool {
-    @all((key, value) => key.has_nothing_to_check() and value.has_nothing_to_check())
+  fn is_empty_throughout(self) -> Bool {
+    @all((key, value) => key.is_empty_throughout() and value.is_empty_throughout())
   }
 
   fn visit(self, place: Place) -> List<Finding> {
@@ -65,19 +65,20 @@ Map<K: Checked + Key + Named, V: Checked> is Checked {
   }
 }
 
-fn Place.check_items<T: Checked>(self, items: [T]) -> List<Finding> {
-  claim every item in items { @part().check_listed(item) returns _ }
+fn Place.check_list<T: Checked>(self, items: [T]) -> List<Finding> {
+  claim every item in items { @part().check_list_item(item) returns _ }
   claim result.is_empty()
-    == (is_sound(table_of(items)) and every item in items { @part().check_listed(item).is_empty() })
+    == (is_well_formed_if_any(table_of(items))
+      and every item in items { @part().check_list_item(item).is_empty() })
 
   inner = @part()
   var findings = check_table(table_of(items))
-  for at, item in items { findings.append(at_index(at, inner.check_listed(item))) }
+  for at, item in items { findings.append(at_index(at, inner.check_list_item(item))) }
   findings
 }
 
 // A list of Bands is a table by itself, so its Bands need no other to account for them.
-fn Place.check_listed(self, item: any Checked) -> List<Finding> {
+fn Place.check_list_item(self, item: any Checked) -> List<Finding> {
   if item.as_band() is some(band) { @check_band(band) } else { @check(item) }
 }
 

@@ -3,9 +3,9 @@
 part of walk
 
 every record of Checked is Checked {
-  fn has_nothing_to_check(self) -> Bool {
+  fn is_empty_throughout(self) -> Bool {
     for part<F> in Self {
-      if not self[part].has_nothing_to_check() { return false }
+      if not self[part].is_empty_throughout() { return false }
     }
 
     Self.facts.skipped.is_empty()  // There's no telling what a skipped field holds.
@@ -14,7 +14,7 @@ every record of Checked is Checked {
   fn visit(self, place: Place) -> List<Finding> {
     var findings = List<Finding>()
     for part<F> in Self {
-      inner = place.part(part.note).under(ranged_fields<Self>.has(part.name))
+      inner = place.part(part.note).with_where(ranged_fields<Self>.has(part.name))
       findings.append(in_part(part.name, part.index, inner.check(self[part])))
     }
 
@@ -23,9 +23,9 @@ every record of Checked is Checked {
 }
 
 every wrapper of Checked is Checked {
-  fn has_nothing_to_check(self) -> Bool {
+  fn is_empty_throughout(self) -> Bool {
     for part<F> in Self {
-      if not self[part].has_nothing_to_check() { return false }
+      if not self[part].is_empty_throughout() { return false }
     }
 
     true
@@ -34,7 +34,7 @@ every wrapper of Checked is Checked {
   fn visit(self, place: Place) -> List<Finding> {
     var findings = List<Finding>()
     for part<F> in Self {
-      findings.append(place.under(wraps_range<Self>).check(self[part]))
+      findings.append(place.with_where(wraps_range<Self>).check(self[part]))
     }
 
     findings
@@ -60,7 +60,7 @@ fn is_left_out<V: variant of Checked>(value: V) -> Bool {
   match value {
     for case(values) => {
       for part<F> in case {
-        if not values[part].has_nothing_to_check() { return false }
+        if not values[part].is_empty_throughout() { return false }
       }
     }
   }
@@ -87,13 +87,13 @@ fn Place.check_case<V: variant of Checked>(self, value: V) -> List<Finding> {
 }
 
 // These are constants, so that a `where` is read once, when the program is built.
-const wraps_range<W: wrapper of Checked>: Bool = has_range(W.facts.rules, "", [])
+const wraps_range<W: wrapper of Checked>: Bool = has_range_on_it(W.facts.rules)
 const ranged_fields<R: record of Checked>: List<Str> = find_ranged_fields<R>()
 
 fn find_ranged_fields<R: record of Checked>() -> List<Str> {
   var fields = copy R.facts.skipped
   for part<F> in R { fields.push(part.name) }
-  fields.filter(field => has_range(R.facts.rules, field, fields))
+  fields.filter(field => has_range_on_field(R.facts.rules, field, fields))
 }
 
 // If none of its cases holds a value, a variant is just a choice of names.
