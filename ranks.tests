@@ -1,5 +1,5 @@
 // The valid prices are 0, 2, 4, then 10, 15, and then 30, 40.
-const stepped = TickTable {
+const patchy = TickTable {
   bands: [
     Band { from: 0, to: 6, tick: 2 },
     Band { from: 6, to: 16, tick: 5 },
@@ -11,12 +11,12 @@ const stepped = TickTable {
 
 test "the valid prices under any price are counted across bands" {
   price = each(0..60)
-  expect Ranks.new(stepped).count_under(price)
+  expect Ranks.new(patchy).count_under(price)
     == [0, 2, 4, 10, 15, 30, 40].count(valid => valid < price)
 }
 
 test "a rank leads to its price and the rest of that band" {
-  ranks = Ranks.new(stepped)
+  ranks = Ranks.new(patchy)
   expect ranks.run_from(0) == Run { first: 0, tick: 2, steps: 2 }
   expect ranks.run_from(2) == Run { first: 4, tick: 2, steps: 0 }
   expect ranks.run_from(3) == Run { first: 10, tick: 5, steps: 1 }

@@ -67,7 +67,7 @@ test "a table is said to have just the faults that it has" (rows: List<(Edge, Ed
   expect faults_of(bands) == expected
 }
 
-const stepped = TickTable {
+const uneven = TickTable {
   bands: [
     Band { from: 0, to: 102, tick: 2 },
     Band { from: 102, to: 111, tick: 5 },
@@ -77,27 +77,27 @@ const stepped = TickTable {
 }
 
 test "each end is rounded by the tick of its own band" {
-  expect stepped.round_inward(95, 109) == Prices { lower: 96, upper: 105 }
+  expect uneven.round_inward(95, 109) == Prices { lower: 96, upper: 105 }
 }
 
 test "an end that's on a tick stays where it is" {
-  expect stepped.round_inward(96, 130) == Prices { lower: 96, upper: 130 }
-  expect stepped.round_inward(105, 105) == Prices { lower: 105, upper: 105 }
+  expect uneven.round_inward(96, 130) == Prices { lower: 96, upper: 130 }
+  expect uneven.round_inward(105, 105) == Prices { lower: 105, upper: 105 }
 }
 
 test "rounding carries on into other bands until it meets a valid price" {
-  expect stepped.round_inward(101, 119) == Prices { lower: 105, upper: 110 }
-  expect stepped.round_inward(111, 125) == Prices { lower: 120, upper: 120 }
+  expect uneven.round_inward(101, 119) == Prices { lower: 105, upper: 110 }
+  expect uneven.round_inward(111, 125) == Prices { lower: 120, upper: 120 }
 }
 
 test "no price outside the table is valid" {
-  expect stepped.round_inward(-7, 500) == Prices { lower: 0, upper: 190 }
-  expect stepped.round_inward(191, 500) is none
+  expect uneven.round_inward(-7, 500) == Prices { lower: 0, upper: 190 }
+  expect uneven.round_inward(191, 500) is none
 }
 
 test "there are no prices between two ticks" {
-  expect stepped.round_inward(101, 104) is none
-  expect stepped.round_inward(111, 119) is none
+  expect uneven.round_inward(101, 104) is none
+  expect uneven.round_inward(111, 119) is none
 }
 
 test "the next tick may lie beyond the largest Int" {

@@ -1,7 +1,8 @@
+// How `check` treats collars and tick tables, including those of a venue's own design.
 import auctionsheet { Band, Checked, Collar, Prices, Range, TickTable }
-import ./helpers { report }
+import ./helpers { Ladder, Row, high, low, report }
 
-const sound = TickTable { bands: [Band { from: 0, to: 100, tick: 1 }, Band { from: 100, tick: 5 }] }
+const sound = TickTable { bands: [low, high] }
 const gapped = TickTable { bands: [Band { from: 0, to: 90, tick: 0 }, Band { from: 100, tick: 5 }] }
 
 data Segment { ticks: TickTable = sound, collar: Collar = Collar { below: 5, above: 5 } }
@@ -83,27 +84,10 @@ test "settings that pass give prices, or say that no tick fits" {
   expect segment.collar.prices(segment.ticks, 102) fails :no_valid_tick
 }
 
-// This venue's rows include their top price, and have a setting that a Band doesn't.
-data Row { first: Int, last: Int, step: Int, lot: Int = 1 }
-
-Row is Checked { lot as Range.between(1, 100) }
-
-data Ladder { rows: List<Row> }
-
-Ladder is Checked {
-  rows as Range.between(0, 1_000_000)
-
-  fn tick_table(self) -> TickTable? {
-    TickTable {
-      bands: @rows.map(row => Band { from: row.first, to: row.last + 1, tick: row.step }),
-    }
-  }
-}
-
 test "a table of the venue's own design is checked as a table, and so are its fields" {
-  first = Row { first: 0, last: 99, step: 1 }
-  expect report(Ladder { rows: [first, Row { first: 100, last: 999, step: 5 }] }) == []
-  expect report(Ladder { rows: [first, Row { first: 101, last: 999, step: 5, lot: 0 }] })
+  first = Row { start: 0, end: 100, step: 1 }
+  expect report(Ladder { rows: [first, Row { start: 100, end: 1_000, step: 5 }] }) == []
+  expect report(Ladder { rows: [first, Row { start: 101, end: 1_000, step: 5, lot: 0 }] })
     == ["there's a gap before bands[1]", "rows[1].lot: 0 is outside its range (1 to 100)"]
 }
 
@@ -230,7 +214,7 @@ Tiers is Checked {
   fn tick_table(self) -> TickTable? {
     match self {
       :single(tier) => TickTable { bands: [tier.band] }
-      :double(low, high) => TickTable { bands: [low, high] }
+      :double(first, second) => TickTable { bands: [first, second] }
     }
   }
 }

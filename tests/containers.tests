@@ -1,29 +1,22 @@
+// How a range reaches the values inside collections, wrappers and variants.
 import auctionsheet { Checked, Range }
-import ./helpers { report }
-
-data Holder<T> { held: T }
-
-Holder<T: Checked> is Checked { held as Range.between(1, 5) }
-
-fn paths<T: Checked>(take held: T) -> List<Text> {
-  auctionsheet.check(Holder { held }).map(problem => problem.path)
-}
+import ./helpers { Holder, held_paths, report }
 
 test "a range applies to each item" {
   items: List<Int> = [0, 3, 6]
-  expect paths(items) == ["held[0]", "held[2]"]
-  expect paths(items[1..]) == ["held[1]"]
-  expect paths([5, 6]) == ["held[1]"]
-  expect paths(Set.of(items)) == ["held[0]", "held[6]"]
-  expect paths(List<Int>()) == []
+  expect held_paths(items) == ["held[0]", "held[2]"]
+  expect held_paths(items[1..]) == ["held[1]"]
+  expect held_paths([5, 6]) == ["held[1]"]
+  expect held_paths(Set.of(items)) == ["held[0]", "held[6]"]
+  expect held_paths(List<Int>()) == []
 }
 
 test "a Map's values are checked, and its keys name them" {
   var by_session = Map<Text, Int>()
   by_session["open"] = 5
   by_session["close"] = 6
-  expect paths(by_session) == ["held[close]"]
-  expect paths(Map.of_pairs([(99, 1)])) == []
+  expect held_paths(by_session) == ["held[close]"]
+  expect held_paths(Map.of_pairs([(99, 1)])) == []
 }
 
 data Tier { level: Int, id: Int = 99, name: Text = "A" }
@@ -31,30 +24,30 @@ data Tier { level: Int, id: Int = 99, name: Text = "A" }
 Tier is Checked { level as Range.between(1, 3) }
 
 test "a Map's key has to meet the ranges that its own type declares, and no others" {
-  expect paths(Map.of_pairs([(Tier { level: 3 }, 5)])) == []
-  expect paths(Map.of_pairs([(Tier { level: 4 }, 6)])) == [
+  expect held_paths(Map.of_pairs([(Tier { level: 3 }, 5)])) == []
+  expect held_paths(Map.of_pairs([(Tier { level: 4 }, 6)])) == [
     `held.keys[Tier { level: 4, id: 99, name: "A" }].level`,
     `held[Tier { level: 4, id: 99, name: "A" }]`,
   ]
 }
 
 test "an optional has to be there, and in range" {
-  expect paths<Int?>(none) == ["held"]
-  expect paths<Int?>(5) == []
-  expect paths<Int?>(6) == ["held"]
+  expect held_paths<Int?>(none) == ["held"]
+  expect held_paths<Int?>(5) == []
+  expect held_paths<Int?>(6) == ["held"]
 }
 
-expect paths(Box.of(6)) == ["held"]
-expect paths(Frozen.of(6)) == ["held"]
+expect held_paths(Box.of(6)) == ["held"]
+expect held_paths(Frozen.of(6)) == ["held"]
 
 type Limit = off | fixed(Int) | sliding(Int, Int) | stepped(first: Int, rest: Int)
 
 Limit is Checked { fixed as Range.at_most(3) }
 
 test "only the case that a variant holds is checked" {
-  expect paths(Limit.off) == ["held.off"]
-  expect paths(Limit.sliding(5, 6)) == ["held.sliding.1"]
-  expect paths(Limit.stepped(0, 1)) == ["held.stepped.first"]
+  expect held_paths(Limit.off) == ["held.off"]
+  expect held_paths(Limit.sliding(5, 6)) == ["held.sliding.1"]
+  expect held_paths(Limit.stepped(0, 1)) == ["held.stepped.first"]
 }
 
 type Style = call | continuous
@@ -70,8 +63,8 @@ type Cap = uncapped | capped(Int)
 type Span = open | closed(Int, Int)
 
 test "a range on a variant suits it if any of its cases holds a value" {
-  expect paths(Cap.capped(5)) == []
-  expect paths(Span.closed(1, 5)) == []
+  expect held_paths(Cap.capped(5)) == []
+  expect held_paths(Span.closed(1, 5)) == []
   expect report(Holder { held: Cap.uncapped })
     == ["held.uncapped: it's left out, which its range (1 to 5) doesn't allow"]
   expect report(Holder { held: Span.open })
@@ -112,18 +105,19 @@ data Loose<T> { loose: T }
 Loose<T: Checked> is Checked { loose as Range.unlimited() }
 
 test "an unlimited range doesn't lift another, whether it's inside or outside" {
-  expect paths(Loose { loose: 6 }) == ["held.loose"]
+  expect held_paths(Loose { loose: 6 }) == ["held.loose"]
   expect report(Loose { loose: Holder { held: 6 } })
     == ["loose.held: 6 is outside its range (1 to 5)"]
 }
 
 test "a limit on what isn't a number is a problem, once for each limit" {
-  expect paths(Moment.epoch()) == ["held"]
-  expect paths('N') == ["held"]
-  expect paths(each(true, false)) == ["held"]
-  expect paths<Str>("North") == ["held"]
-  expect paths<Text>("North") == ["held"]
-  expect paths(Holder { held: Loose { loose: true } }) == ["held.held.loose", "held.held.loose"]
+  expect held_paths(Moment.epoch()) == ["held"]
+  expect held_paths('N') == ["held"]
+  expect held_paths(each(true, false)) == ["held"]
+  expect held_paths<Str>("North") == ["held"]
+  expect held_paths<Text>("North") == ["held"]
+  expect held_paths(Holder { held: Loose { loose: true } })
+    == ["held.held.loose", "held.held.loose"]
 }
 
 data Capped { counts: List<Int> } where counts.size <= 3

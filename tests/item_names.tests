@@ -1,21 +1,12 @@
-// Whatever a list can hold, a Set can have as its items and a Map as its keys, and a path says
-// which one it means.
+// How a path names a Set's item or a Map's key. Only a type that can be named may be one.
 import auctionsheet { Band, Checked, Collar, Named, Need, Range, StatedNeed, TickTable }
 import type_parts { Optional }
-import ./helpers { report }
-
-data Holder<T> { held: T }
-
-Holder<T: Checked> is Checked { held as Range.between(1, 5) }
-
-fn paths<T: Checked>(take held: T) -> List<Text> {
-  auctionsheet.check(Holder { held }).map(problem => problem.path)
-}
+import ./helpers { held_paths, high, low, report }
 
 // The collection has as many problems as a list of its items, and no two have the same path.
 fn expect_each_is_named<S: Checked, L: Checked>(take collection: S, take list: L) {
-  named = paths(collection)
-  expect Set.of(named).size == Set.of(paths(list)).size
+  named = held_paths(collection)
+  expect Set.of(named).size == Set.of(held_paths(list)).size
 }
 
 data Segment { name: Text, ticks: TickTable, collar: Collar, most: Int? }
@@ -39,16 +30,16 @@ test "each of a Map's keys gives its value a path of its own" (
   names: Set<Text?>,
   tables: Set<TickTable?>,
 ) {
-  expect Set.of(paths(Map.of(names.keys(), name => (name, 6)))).size == names.size
+  expect Set.of(held_paths(Map.of(names.keys(), name => (name, 6)))).size == names.size
 
   of_values =
-    paths(Map.of(tables.keys(), table => (table, 6))).filter(path => path.starts_with("held["))
+    held_paths(Map.of(tables.keys(), table => (table, 6))).filter(path => path.starts_with("held["))
   expect Set.of(of_values).size == tables.size
 }
 
 test "an optional is named by its case" {
-  expect paths(Set.of<Int?>([none, 3, 6])) == ["held[none]", "held[some(6)]"]
-  expect paths(Map.of_pairs<Text?, Int>([(none, 6), ("none", 6)]))
+  expect held_paths(Set.of<Int?>([none, 3, 6])) == ["held[none]", "held[some(6)]"]
+  expect held_paths(Map.of_pairs<Text?, Int>([(none, 6), ("none", 6)]))
     == ["held[none]", "held[some(none)]"]
 }
 
@@ -72,7 +63,7 @@ Lot is Shown {
 Noted is Checked { skip memo }
 
 fn expect_named_as_printed<K: Checked + Key + Copy + Named + Shown>(key: K) {
-  expect paths(Map.of_pairs([(key, 6)])) == ["held[{key}]"]
+  expect held_paths(Map.of_pairs([(key, 6)])) == ["held[{key}]"]
 }
 
 test "a key that can be printed is named as it prints" (
@@ -110,7 +101,7 @@ Market is Checked {
 }
 
 test "an item with a line for Shown is named by it, in the paths of its fields and its needs" {
-  ticks = TickTable { bands: [Band { from: 0, to: 100, tick: 1 }, Band { from: 100, tick: 5 }] }
+  ticks = TickTable { bands: [low, high] }
   segments = Set.of([
     Market { name: "main", ticks, collar: Collar { below: 5, above: 5 } },
     Market { name: "small", ticks, collar: Collar { below: 4, above: 25 } },

@@ -1,9 +1,7 @@
 // Each band of a table that a type gives accounts for one kept Band, and no more.
 import auctionsheet { Band, Checked, Range, TickTable }
-import ./helpers { report }
+import ./helpers { high, low, report }
 
-const low = Band { from: 0, to: 100, tick: 1 }
-const high = Band { from: 100, tick: 5 }
 const both = Map.of_pairs<Text, Band>([("low", low), ("high", high)])
 const just_high = Map.of_pairs<Text, Band>([("high", high)])
 

@@ -2,7 +2,7 @@
 // whose other cases hold values.
 import auctionsheet { Band, Checked, Collar, Percent, Problem, Range, TickTable }
 import type_parts { Optional }
-import ./helpers { report }
+import ./helpers { Ladder, Row, high, low, report }
 
 data Extensions { most_extensions: Int? }
 
@@ -99,28 +99,22 @@ data Bare { bands: List<Band> }
 
 Bare is Checked { bands as Range.between(0, 1_000) }
 
-data Row { start: Int, end: Int?, step: Int }
-data Ladder { rows: List<Row> }
+data StrictLadder { rows: List<Row> }
 
-const rows: List<Row> = [
-  Row { start: 0, end: 100, step: 1 },
-  Row { start: 100, end: none, step: 5 },
-]
-
-fn bands_of(from_rows: [Row]) -> List<Band> {
-  from_rows.map(row => Band { from: row.start, to: row.end, tick: row.step })
-}
-
-Ladder is Checked {
+StrictLadder is Checked {
   rows as Range.at_least(0)
 
-  fn tick_table(self) -> TickTable? { TickTable { bands: bands_of(@rows) } }
+  fn tick_table(self) -> TickTable? { Ladder { rows: @rows }.as_table() }
 }
 
 test "a Band's open end isn't left out, but that of a venue's own row is" {
-  expect report(Bare { bands: bands_of(rows) }) == []
-  expect report(Ladder { rows })
+  expect report(Bare { bands: [low, high] }) == []
+  expect report(StrictLadder { rows: Ladder.of([low, high]).rows })
     == ["rows[1].end: it's left out, which its range (0 or more) doesn't allow"]
+}
+
+test "a venue's own row may have an open end if its range allows that" {
+  expect report(Ladder.of([low, high])) == []
 }
 
 type OwnCap = uncapped | capped(Int)
@@ -181,18 +175,6 @@ Noted is Checked { note as Range.unlimited().or_left_out() }
 test "an unlimited range allows it already" {
   expect report(Sparse { id: none, note: none, extensions: none }) == []
   expect report(Noted { note: each<Text?>(none, "North") }) == []
-}
-
-data OpenLadder { rows: List<Row> }
-
-OpenLadder is Checked {
-  rows as Range.at_least(0).or_left_out()
-
-  fn tick_table(self) -> TickTable? { TickTable { bands: bands_of(@rows) } }
-}
-
-test "a venue's own row may have an open end if its range allows that" {
-  expect report(OpenLadder { rows }) == []
 }
 
 type Extending = freely | up_to(times: Int?, each_time: Box<Cap?>)

@@ -1,5 +1,6 @@
+// A collar's prices within the day's limits.
 import auctionsheet { Band, Collar, DayLimits, Percent, Prices, TickTable }
-import ./helpers { around, stepped }
+import ./helpers { DrawnTable, around, every_unit, stepped }
 
 // With no limits, this is 9,510 to 10,500.
 fn around_10_010(limits: DayLimits) -> Prices { around(5).limited_prices(stepped, 10_010, limits) }
@@ -113,20 +114,16 @@ test "a ceiling doesn't excuse a collar that's too large" {
 
 test "the largest Int may be a limit and a price" {
   top = Int.max_value()
-  every_unit = TickTable { bands: [Band { from: 0, tick: 1 }] }
   limits = DayLimits { floor: top, ceiling: each(none, some(top)) }
   expect Collar { below: 50, above: 0 }.limited_prices(every_unit, top, limits)
     == Prices { lower: top, upper: top }
 }
 
-type Width = Int where 1 <= it <= 40
-type Tick = Int where 1 <= it <= 25
 type Reference = Int where -2 <= it <= 300
 type Tenths = Int where -2 <= it <= 1_500
 type Limit = Int where -2 <= it <= 400
 
-// This follows the ticket: it takes what `prices` gives, and then moves each end in by one price at
-// a time.
+// This takes what `prices` gives, and moves each end in by one price at a time until it can trade.
 fn model(collar: Collar, table: TickTable, reference: Int, limits: DayLimits) -> Text {
   is_bad = (limits.floor is some(floor) and floor < 0)
     or (limits.ceiling is some(ceiling) and ceiling < 0)
@@ -155,23 +152,14 @@ fn can_trade(table: TickTable, limits: DayLimits, price: Int) -> Bool {
 }
 
 test "it agrees with stepping in from the prices that no limit cuts" (
-  steps: List<(Width, Tick)>,
-  last_tick: Tick,
+  drawn: DrawnTable,
   reference: Reference,
   below: Tenths,
   above: Tenths,
   floor: Limit,
   ceiling: Limit,
 ) {
-  var bands = List<Band>(), from = 0
-  for (width, tick) in steps {
-    bands.push(Band { from, to: from + width, tick })
-    from += width
-  }
-
-  bands.push(Band { from, to: each(none, some(from + 30)), tick: last_tick })
-
-  table = TickTable { bands }
+  table = drawn.table(has_end: each(false, true))
   collar = Collar { below: Percent.units(below * 1_000), above: Percent.units(above * 1_000) }
   limits = DayLimits { floor: each(none, some(floor)), ceiling: each(none, some(ceiling)) }
   expect answer(collar, table, reference, limits) == model(collar, table, reference, limits)

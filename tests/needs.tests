@@ -1,7 +1,8 @@
+// How `check` surveys the needs that a sheet states.
 import auctionsheet {
   Band, Checked, Collar, Fault, Need, Percent, Problem, Range, StatedNeed, Stretch, TickTable,
 }
-import ./helpers { around, report, stepped }
+import ./helpers { Holder, Ladder, around, paths, report, stepped }
 
 data Segment { ticks: TickTable = stepped, opening: Collar, closing: Collar, most_extensions: Int }
 
@@ -39,19 +40,6 @@ test "each need is surveyed with its own collar, after the record's fields" {
   ]
 }
 
-data Row { start: Int, end: Int?, step: Int }
-data Ladder { rows: List<Row> }
-
-fn Ladder.as_table(self) -> TickTable {
-  TickTable { bands: @rows.map(row => Band { from: row.start, to: row.end, tick: row.step }) }
-}
-
-Ladder is Checked {
-  rows as Range.at_least(0).or_left_out()
-
-  fn tick_table(self) -> TickTable? { @as_table() }
-}
-
 data Penny { ladder: Ladder, collar: Collar }
 
 Penny is Checked {
@@ -64,9 +52,9 @@ Penny is Checked {
 }
 
 fn penny(first_tick: Int) -> Penny {
-  var rows = stepped.bands.map(band => Row { start: band.from, end: band.to, step: band.tick })
-  rows[0].step = first_tick
-  Penny { ladder: Ladder { rows }, collar: around(100) }
+  var ladder = Ladder.of(stepped.bands)
+  ladder.rows[0].step = first_tick
+  Penny { ladder, collar: around(100) }
 }
 
 test "a need may use a table of the venue's own design, and below comes before above" {
@@ -102,10 +90,6 @@ const tight = StatedNeed {
 
 const one_tight = Stating { stated: [tight] }
 
-fn paths(settings: any Checked) -> List<Text> {
-  auctionsheet.check(settings).map(problem => problem.path)
-}
-
 test "a problem carries its numbers" {
   fault = Fault.too_little_room(Stretch { first: 1_005, last: 1_005 }, 1, Percent(0.4976))
   expect auctionsheet.check(one_tight) == [Problem { path: "tight.below", fault }]
@@ -134,10 +118,6 @@ test "a need's name goes into a path as it is, even if it's empty or starts with
   expect paths(sheet) == ["below", ".a.below"]
   expect paths([sheet]) == ["[0]..below", "[0]..a.below"]
 }
-
-data Holder<T> { held: T }
-
-Holder<T: Checked> is Checked { held as Range.between(1, 3) }
 
 type Session = closed | open(Stating)
 type Distinct = distinct Stating

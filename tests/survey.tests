@@ -1,7 +1,6 @@
+// Where a collar lacks room, and the least percentage that would give it some.
 import auctionsheet { Band, Collar, Need, Percent, SideSurvey, Survey, SurveyError, TickTable }
-import ./helpers { around, stepped }
-
-const every_unit = TickTable { bands: [Band { from: 0, tick: 1 }] }
+import ./helpers { around, every_unit, stepped }
 
 // The band from 101 has no valid price, so they go 0, 10 and on to 100, and then 120 to 180.
 const ending = TickTable {

@@ -1,25 +1,13 @@
 // Compares a survey with one that lists every valid price, and tries every reference.
-import auctionsheet { Band, Collar, Need, Percent, SideSurvey, Stretch, TickTable }
+import auctionsheet { Collar, Need, Percent, SideSurvey, Stretch, TickTable }
+import ./helpers { DrawnTable }
 
-type Width = Int where 1 <= it <= 40
-type Tick = Int where 1 <= it <= 12
 type Reference = Int where 0 <= it <= 150
 type Count = Int where 1 <= it <= 8
 type Tenths = Int where 0 <= it <= 1_500
 
 // The model stops here, which is past every collar that's surveyed.
 const horizon = 1_000
-
-fn table_of(steps: [(Width, Tick)], last_tick: Tick, has_end: Bool) -> TickTable {
-  var bands = List<Band>(), from = 0
-  for (width, tick) in steps {
-    bands.push(Band { from, to: from + width, tick })
-    from += width
-  }
-
-  bands.push(Band { from, to: if has_end { from + 30 } else { none }, tick: last_tick })
-  TickTable { bands }
-}
 
 // `direction` is -1 for the side below, and 1 for the side above.
 data Model { valid: List<Int>, need: Need, direction: Int }
@@ -70,8 +58,7 @@ fn Model.expect_of(self, found: SideSurvey, percent: Percent) {
 }
 
 test "a survey agrees with trying every reference" (
-  steps: List<(Width, Tick)>,
-  last_tick: Tick,
+  drawn: DrawnTable,
   has_end: Bool,
   one_end: Reference,
   other_end: Reference,
@@ -79,7 +66,7 @@ test "a survey agrees with trying every reference" (
   below: Tenths,
   above: Tenths,
 ) {
-  table = table_of(steps, last_tick, has_end)
+  table = drawn.table(has_end)
   need = Need { first: min(one_end, other_end), last: max(one_end, other_end), ticks }
   scale = each(100, 1_000)
   collar = Collar { below: Percent.units(below * scale), above: Percent.units(above * scale) }

@@ -1,16 +1,6 @@
-import ./ticks { Band }
-
-const stepped = TickTable {
-  bands: [
-    Band { from: 0, to: 1_000, tick: 1 },
-    Band { from: 1_000, to: 10_000, tick: 5 },
-    Band { from: 10_000, tick: 50 },
-  ],
-}
-
-const every_unit = TickTable { bands: [Band { from: 0, tick: 1 }] }
-
-fn around(percent: Percent) -> Collar { Collar { below: percent, above: percent } }
+// A collar's prices around a reference, with no day's limits.
+import auctionsheet { Collar, CollarError, Percent, Prices, TickTable }
+import ./helpers { DrawnTable, around, every_unit, stepped }
 
 test "both ends are rounded inward, each by its own band" {
   // The unrounded collar is from 9,509.5 to 10,510.5.
@@ -65,26 +55,16 @@ test "each other refusal has its own message" {
   expect "{CollarError.too_large}" == "the top of the collar is too large for an Int"
 }
 
-type Width = Int where 1 <= it <= 40
-type Tick = Int where 1 <= it <= 25
 type Reference = Int where 0 <= it <= 300
 type Tenths = Int where 0 <= it <= 1_500
 
 test "it agrees with trying every price" (
-  steps: List<(Width, Tick)>,
-  last_tick: Tick,
+  drawn: DrawnTable,
   reference: Reference,
   below: Tenths,
   above: Tenths,
 ) {
-  var bands = List<Band>(), from = 0
-  for (width, tick) in steps {
-    bands.push(Band { from, to: from + width, tick })
-    from += width
-  }
-
-  bands.push(Band { from, to: each(none, some(from + 30)), tick: last_tick })
-
+  bands = drawn.table(has_end: each(false, true)).bands
   var valid = List<Int>()
   for price in 0..=3 * reference {
     band = bands.first_where(band => band.to is not some(end) or price < end) else continue
