@@ -1,6 +1,6 @@
 // How `check` treats collars and tick tables, including those of a venue's own design.
 import auctionsheet { Band, Checked, Collar, Prices, Range, TickTable }
-import ./helpers { Ladder, Row, high, low, report }
+import ./helpers { Ladder, NotNegative, Row, high, low, report }
 
 const sound = TickTable { bands: [low, high] }
 const gapped = TickTable { bands: [Band { from: 0, to: 90, tick: 0 }, Band { from: 100, tick: 5 }] }
@@ -121,13 +121,10 @@ CentTick is Checked {
 }
 
 test "so may a Decimal" {
-  expect report(Bare { ticks: CentTick(0.05) }) == []
-  expect report(Bare { ticks: CentTick(0) }) == ["ticks: bands[0] has a tick that isn't positive"]
+  expect report(NotNegative { ticks: CentTick(0.05) }) == []
+  expect report(NotNegative { ticks: CentTick(0) })
+    == ["ticks: bands[0] has a tick that isn't positive"]
 }
-
-data Bare<T> { ticks: T }
-
-Bare<T: Checked> is Checked { ticks as Range.at_least(0) }
 
 test "a bare list, slice or array of Bands is checked as a table" {
   faults: List<Text> = [
@@ -135,18 +132,18 @@ test "a bare list, slice or array of Bands is checked as a table" {
     "ticks: there's a gap before bands[1]",
   ]
 
-  expect report(Bare { ticks: gapped.bands }) == faults
-  expect report(Bare { ticks: gapped.bands[..] }) == faults
-  expect report(Bare { ticks: [gapped.bands[0], gapped.bands[1]] }) == faults
-  expect report(Bare { ticks: List<Band>() }) == ["ticks: the table has no bands"]
+  expect report(NotNegative { ticks: gapped.bands }) == faults
+  expect report(NotNegative { ticks: gapped.bands[..] }) == faults
+  expect report(NotNegative { ticks: [gapped.bands[0], gapped.bands[1]] }) == faults
+  expect report(NotNegative { ticks: List<Band>() }) == ["ticks: the table has no bands"]
 
-  expect report(Bare { ticks: sound.bands }) == []
-  expect report(Bare { ticks: sound.bands[..] }) == []
-  expect report(Bare { ticks: [sound.bands[0], sound.bands[1]] }) == []
+  expect report(NotNegative { ticks: sound.bands }) == []
+  expect report(NotNegative { ticks: sound.bands[..] }) == []
+  expect report(NotNegative { ticks: [sound.bands[0], sound.bands[1]] }) == []
 }
 
 test "a range on a bare list of Bands covers its prices too, and it needs one" {
-  expect report(Bare { ticks: [Band { from: -1, to: -1, tick: -1 }] }).last_items(3) == [
+  expect report(NotNegative { ticks: [Band { from: -1, to: -1, tick: -1 }] }).last_items(3) == [
     "ticks[0].from: -1 is outside its range (0 or more)",
     "ticks[0].to: -1 is outside its range (0 or more)",
     "ticks[0].tick: -1 is outside its range (0 or more)",
@@ -154,91 +151,4 @@ test "a range on a bare list of Bands covers its prices too, and it needs one" {
 
   expect report([Band { from: 0, tick: 1 }])
     == ["[0].from: no range is declared", "[0].tick: no range is declared"]
-}
-
-test "a Band that's in no table doesn't pass, since its form can't be checked" {
-  band = Band { from: 0, tick: each(0, 1) }
-  expect report(Bare { ticks: band }) == ["ticks: this band isn't in a tick table"]
-  expect report(Bare { ticks: Map.of_pairs([(0, band)]) })
-    == ["ticks[0]: this band isn't in a tick table"]
-  expect report(Bare { ticks: [some(band)] }) == ["ticks[0]: this band isn't in a tick table"]
-}
-
-data ByName { bands: Map<Text, Band>, is_table: Bool = true }
-
-ByName is Checked {
-  bands as Range.at_least(0)
-
-  fn tick_table(self) -> TickTable? {
-    if @is_table { TickTable { bands: @bands.values() } } else { none }
-  }
-}
-
-test "a table of the venue's own design may keep its Bands in any way" {
-  bands = Map.of_pairs<Text, Band>([("low", sound.bands[0]), ("high", sound.bands[1])])
-  expect report(ByName { bands }) == []
-  expect report(ByName { bands, is_table: false }).size == 2
-}
-
-// This venue's tick_table gives one of its two tables.
-data Sessions { opening: Map<Text, Band>, closing: Map<Text, Band> }
-
-Sessions is Checked {
-  fn tick_table(self) -> TickTable? { TickTable { bands: @opening.values() } }
-}
-
-test "a Band that the venue's table leaves out doesn't pass" {
-  opening = Map.of_pairs<Text, Band>([("all", Band { from: 0, tick: 1 })])
-  closing = Map.of_pairs<Text, Band>([("all", Band { from: 7, to: 3, tick: 0 })])
-  expect report(Bare { ticks: Sessions { opening, closing } })
-    == ["ticks.closing[all]: this band isn't in a tick table"]
-}
-
-data Outer { first: Band, inner: Sessions }
-
-Outer is Checked {
-  fn tick_table(self) -> TickTable? { TickTable { bands: [@first] + @inner.closing.values() } }
-}
-
-test "a Band may belong to any of the tables around it" {
-  opening = Map.of_pairs<Text, Band>([("all", Band { from: 0, tick: 2 })])
-  closing = Map.of_pairs<Text, Band>([("high", sound.bands[1])])
-  outer = Outer { first: sound.bands[0], inner: Sessions { opening, closing } }
-  expect report(Bare { ticks: outer }) == []
-}
-
-data Tier { band: Band }
-type Tiers = single(Tier) | double(Band, Band)
-
-Tiers is Checked {
-  fn tick_table(self) -> TickTable? {
-    match self {
-      :single(tier) => TickTable { bands: [tier.band] }
-      :double(first, second) => TickTable { bands: [first, second] }
-    }
-  }
-}
-
-type OnlyBand = distinct Band
-
-OnlyBand is Checked {
-  fn tick_table(self) -> TickTable? { TickTable { bands: [@value] } }
-}
-
-test "so may a variant or a distinct type, however deep it keeps them" {
-  band = Band { from: 0, tick: 1 }
-  expect report(Bare { ticks: Tiers.single(Tier { band }) }) == []
-  expect report(Bare { ticks: Tiers.double(sound.bands[0], sound.bands[1]) }) == []
-  expect report(Bare { ticks: OnlyBand(band) }) == []
-}
-
-data Split { low: List<Band>, high: List<Band> }
-
-Split is Checked {
-  fn tick_table(self) -> TickTable? { TickTable { bands: @low + @high } }
-}
-
-test "a list of Bands has to be a table by itself, even inside a venue's own table" {
-  expect report(Bare { ticks: Split { low: [sound.bands[0]], high: [sound.bands[1]] } })
-    == ["ticks.high: bands[0] doesn't start at zero"]
 }

@@ -50,6 +50,11 @@ pub Holder<T: Checked> is Checked { held as Range.between(1, 5) }
 
 pub fn held_paths<T: Checked>(take held: T) -> List<Text> { paths(Holder { held }) }
 
+// So does this, with a range that any well-formed table meets.
+pub data NotNegative<T> { ticks: T }
+
+pub NotNegative<T: Checked> is Checked { ticks as Range.at_least(0) }
+
 // A table of a venue's own design. Its rows have a setting that a Band doesn't.
 pub data Row { start: Int, end: Int?, step: Int, lot: Int = 1 }
 pub data Ladder { rows: List<Row> }
