@@ -1,13 +1,6 @@
 #!/bin/sh
 # Prices within the day's limits from a venue's own project, on a million bands in the built program.
-set -eu
-package=$PWD
-work=$(mktemp -d)
-trap 'rm -rf "$work"' EXIT
-cd "$work"
-stet new venue tool empty >/dev/null
-cd venue
-stet add "$package" venue/auctionsheet >/dev/null 2>&1
+. test/venue_project.sh
 
 cat >src/main.stet <<'END'
 import venue/auctionsheet { Band, Collar, DayLimits, TickTable }
@@ -41,10 +34,7 @@ fn main() {
   Console.print(limited(ticks, DayLimits { floor: 2, ceiling: 1 }))
 }
 END
-stet prove
-stet build -o price
-./price >report
-diff - report <<END
+expect_output <<END
 0 to 9999995
 0 to 9999995
 5 to 9999990

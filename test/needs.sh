@@ -1,13 +1,6 @@
 #!/bin/sh
 # States needs from a venue's own project, and surveys a table of 100,000 bands in the built program.
-set -eu
-package=$PWD
-work=$(mktemp -d)
-trap 'rm -rf "$work"' EXIT
-cd "$work"
-stet new venue tool empty >/dev/null
-cd venue
-stet add "$package" venue/auctionsheet >/dev/null 2>&1
+. test/venue_project.sh
 
 # Each band is 10^12 wide, and the ticks are 1 and 2 by turns. Each count here is reached partway
 # through a band, which makes the most legs. The larger one is 200 bands and 7 ticks away, so a 1%
@@ -51,10 +44,7 @@ fn main() {
   }
 }
 END
-stet prove
-stet build -o review
-./review >report
-diff - report <<END
+expect_output <<END
 7 ticks: in time
 150000000000007 ticks: in time
 wide.below: too little room at references 1000000000000000 to 20000000000000699 (ticks needed: 150000000000007, least percentage: 20.0001)

@@ -1,13 +1,6 @@
 #!/bin/sh
 # Keeps segments in a Set, from a venue's own project, where less can be printed than in this one.
-set -eu
-package=$PWD
-work=$(mktemp -d)
-trap 'rm -rf "$work"' EXIT
-cd "$work"
-stet new venue tool empty >/dev/null
-cd venue
-stet add "$package" venue/auctionsheet >/dev/null 2>&1
+. test/venue_project.sh
 
 cat >src/main.stet <<'END'
 import venue/auctionsheet { Band, Checked, Collar, Named, Range, StatedNeed, TickTable }
@@ -67,10 +60,7 @@ fn main() {
   review_nested_maps()
 }
 END
-stet prove
-stet build -o review
-timeout 60 ./review >report
-diff - report <<'END'
+expect_output <<'END'
 problems: 0
 problems: 1
 segments[Segment { name: "small", ticks: TickTable { bands: [Band { from: 0, to: none, tick: 1 }] }, collar: Collar { below: 5.0000, above: 25.0000 } }].collar.above: 25 is outside its range (20 or less)

@@ -1,13 +1,6 @@
 #!/bin/sh
 # Uses the package from a venue's own project, for what no test inside the package can show.
-set -eu
-package=$PWD
-work=$(mktemp -d)
-trap 'rm -rf "$work"' EXIT
-cd "$work"
-stet new venue tool empty >/dev/null
-cd venue
-stet add "$package" venue/auctionsheet >/dev/null 2>&1
+. test/venue_project.sh
 
 # The package's claims mustn't get in the way of a venue's proofs, even if its record is wide and
 # contains itself. Then the built program has to find one slip at the end of each huge list.
@@ -61,10 +54,7 @@ fn main() {
   for problem in auctionsheet.check(settings) { Console.print("{problem}") }
 }
 END
-stet prove
-stet build -o review
-./review >report
-diff - report <<END
+expect_output <<END
 ticks: there's a gap before bands[1000000]
 kept.closing[7]: this band isn't in a tick table
 counts[1000000]: 6 is outside its range (5 or less)
