@@ -1,6 +1,7 @@
 // Laws that take several calls to state, proved for the code that a venue runs.
 
-part proofs/fields, proofs/left_out, proofs/limits, proofs/needs, proofs/venue
+part proofs/passes, proofs/fields, proofs/tables, proofs/kept_bands, proofs/left_out
+part proofs/limits, proofs/needs, proofs/venue
 
 import time { Date, TimeOfDay, YearMonth }
 import ./auctionsheet { Band, Checked, Collar, Need, Side, StatedNeed, Stretch, TickTable, check }

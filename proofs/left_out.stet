@@ -4,18 +4,6 @@ part of proved
 
 pub type Cap = uncapped | capped(Int)
 
-data Floored<T> { value: T }
-data Ceilinged<T> { value: T }
-
-Floored<T: Checked> is Checked { value as Range.at_least(1) }
-Ceilinged<T: Checked> is Checked { value as Range.at_most(5) }
-
-fn passes_one_or_more<T: Checked + Copy>(value: T) -> Bool { check(Floored { value }).is_empty() }
-
-fn passes_five_or_less<T: Checked + Copy>(value: T) -> Bool {
-  check(Ceilinged { value }).is_empty()
-}
-
 spec fn is_one_to_five(most: Int?) -> Bool { most is some(number) and 1 <= number <= 5 }
 
 spec fn Cap.is_one_to_five(self) -> Bool { self is :capped(number) and 1 <= number <= 5 }
@@ -73,7 +61,7 @@ pub type Allowance =
   | levels(Set<Int>)
   | by_session(Map<Text, Int>)
 
-// So is this: the limit is there in name, but has no number in it.
+// This is the harm too: a limit is there in name, but has no number in it.
 pub proof fn an_approved_case_has_a_number(allowance: Allowance) {
   claim passes_five_or_less(allowance) == match allowance {
     :waived(_) | :lifted(_) => false
@@ -106,20 +94,14 @@ pub proof fn a_bands_open_end_is_not_left_out(tick: Int) {
   claim passes_five_or_less([Band { from: 0, tick }]) == (0 < tick <= 5)
 }
 
-data Waivable<T> { value: T }
-
-Waivable<T: Checked> is Checked { value as Range.between(1, 5).or_left_out() }
-
-fn passes_waivable<T: Checked + Copy>(value: T) -> Bool { check(Waivable { value }).is_empty() }
-
-pub proof fn a_venue_may_allow_it(most: Int?, cap: Cap) {
+pub proof fn or_left_out_lets_a_setting_be_left_out(most: Int?, cap: Cap) {
   claim passes_waivable(most) == (most is none or is_one_to_five(most))
   claim passes_waivable(cap) == (cap is :uncapped or cap.is_one_to_five())
 }
 
-pub proof fn that_excuses_nothing_from_another_range(most: Int?, cap: Cap) {
-  claim passes_waivable(Ceilinged { value: most }) == is_one_to_five(most)
-  claim passes_waivable(Ceilinged { value: cap }) == cap.is_one_to_five()
+pub proof fn or_left_out_excuses_nothing_from_another_range(most: Int?, cap: Cap) {
+  claim passes_waivable(FiveOrLess { value: most }) == is_one_to_five(most)
+  claim passes_waivable(FiveOrLess { value: cap }) == cap.is_one_to_five()
   claim passes_five_or_less(Waivable { value: most }) == is_one_to_five(most)
   claim passes_five_or_less(Waivable { value: cap }) == cap.is_one_to_five()
 }
