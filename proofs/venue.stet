@@ -70,6 +70,10 @@ pub proof fn a_venue_passes_just_when_all_of_it_is_right(venue: Venue) {
   spec passes = check(venue).is_empty()
   prove if passes {
     every segment in venue.segments { segment.is_right() }
+  } by {
+    prove every segment in venue.segments { check(segment).is_empty() == segment.is_right() } by {
+      a_segment_passes_just_when_it_is_right(segment)
+    }
   }
 
   prove if passes {
