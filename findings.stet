@@ -86,9 +86,7 @@ fn add_problems(edit problems: List<Problem>, outer_path: Str, take findings: Li
   claim problems.size >= (old problems).size + findings.size
   claim if findings.is_empty() { problems.size == (old problems).size }
 
-  for at, finding in take findings {
-    invariant problems.size >= (old problems).size + at
-
+  for finding in take findings {
     path = joined(outer_path, finding.path)
     match take finding.found {
       :no_range => problems.push(Problem { path, fault: :no_range })
