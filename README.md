@@ -1,7 +1,16 @@
 # auctionsheet
-A Stet package that checks a venue's auction settings before a change is approved. It walks a record of the venue's own design, checks each field against its declared range and each tick table for its form, refuses a collar that leaves an auction too little room, and rounds collars inward to valid ticks.
+This Stet package checks a venue's auction settings before a change to them is approved. You keep the settings in a record of your own design, and declare a range for each number. The package walks the whole record, and reports each setting that's out of range, each tick table that's malformed, and each collar that leaves less room than you say its auction needs. It also works out a collar's lower and upper prices, rounded inward to valid ticks.
 
-Add it to your program with `stet add PATH/TO/THIS/FOLDER venue/auctionsheet`.
+## Check a sheet
+Create a program, and add the package to it:
+
+```sh
+stet new venue tool empty
+cd venue
+stet add PATH/TO/THIS/FOLDER venue/auctionsheet
+```
+
+Save this as src/main.stet:
 
 ```stet
 import venue/auctionsheet { Band, Checked, Collar, Percent, Range, TickTable }
@@ -14,7 +23,7 @@ Settings is Checked {
   extension as Range.between(30s, 10m)
 }
 
-fn main() -> u8 {
+fn main() {
   settings = Settings {
     ticks: TickTable {
       bands: [Band { from: 0, to: 10_000, tick: 5 }, Band { from: 10_000, tick: 50 }],
@@ -24,35 +33,68 @@ fn main() -> u8 {
     extension: 2m,
   }
 
-  // With most_extensions: 4, this prints "most_extensions: 4 is outside its range (0 to 3)".
-  problems = auctionsheet.check(settings)
-  for problem in problems { Console.print("{problem}") }
-  if not problems.is_empty() { return 1 }
+  proposed = Settings { ..settings, most_extensions: 4 }
+  for problem in auctionsheet.check(proposed) { Console.print("{problem}") }
 
-  // The unrounded collar is from 9,509.5 to 10,510.5, so this prints "9510 to 10500".
-  prices = settings.collar.prices(settings.ticks, 10_010)
-  Console.print("{prices.lower} to {prices.upper}")
-  0
+  if auctionsheet.check(settings).is_empty() {
+    // The unrounded collar is from 9,509.5 to 10,510.5.
+    prices = settings.collar.prices(settings.ticks, 10_010)
+    Console.print("{prices.lower} to {prices.upper}")
+  }
 }
 ```
-demo/main.stet is a longer example.
 
-## Calls
-| Call | What it does |
-|-|-|
-| `check(settings)` | Lists every `Problem` in the record, each with a `path` and a `fault`. The settings pass if there are none. |
-| `ticks.faults()` | Lists what's wrong with one `TickTable`. |
-| `collar.prices(ticks, reference)` | Returns the `lower` and `upper` valid prices inside the collar, or fails with `:no_valid_tick`. Bad input fails with `:bad_table`, `:negative_percent`, `:negative_reference` or `:too_large` (the collar's top doesn't fit an Int). |
-| `collar.limited_prices(ticks, reference, limits)` | Returns the `lower` and `upper` valid prices inside both the collar and the day's limits. It fails whenever `prices` does, with the same `CollarError`. If the collar has valid prices and none is within the limits, it fails with the `LimitsError` `:none_within_limits`. A negative limit, or a floor above the ceiling, fails with the `LimitsError` `:bad_limits`, which comes after `:negative_reference` and before `:too_large`. |
-| `collar.survey(ticks, need)` | Returns, for `below` and `above`, the `stretches` of references that lack room and the `least_percent` that would leave none. Bad input fails with the first that applies of `:bad_table`, `:negative_percent`, `:bad_need` (the span is negative or backwards, or the count is under 1) and `:too_large` (at the span's end). |
+Then `stet run src/main.stet` prints:
 
-Prices are Ints, in the venue's smallest unit. A `Band` runs from `from` up to but not including `to`, and the last may leave `to` out. Its valid prices are the multiples of its `tick`. A `Percent` has four decimal places, and 2.5 means 2.5%.
+```text
+most_extensions: 4 is outside its range (0 to 3)
+9510 to 10500
+```
+
+`check` lists every `Problem`, each with a `path` and a `fault`, and a sheet passes if there are none. Prices are Ints, in the venue's smallest unit. A `Band` runs from `from` up to but not including `to`, and the last may leave `to` out. Its valid prices are the multiples of its `tick`, counted from zero and not from the band's start. A `Percent` has four decimal places, and 2.5 means 2.5%.
+
+A collar can be in range and still hold no valid price, so a real sheet should also state the [room](#room-to-move) that each collar needs. demo/main.stet is a longer example that does.
+
+## What's proved
+**Tables.** For every table, `ticks.faults()` finds nothing exactly when the bands start at zero, rise strictly, leave no gaps and have positive ticks. Each price from zero to such a table's end is in exactly one band. `check` passes a `TickTable` exactly when it's well formed, and its ticks are inside every range that covers it.
+
+**Prices.** These hold for every table, collar and reference price, with or without the day's limits:
+- The reported prices are the lowest and the highest valid price inside both the unrounded collar and the limits. So each is on a tick of the band that contains it, and the lower never exceeds the upper.
+- A call fails just in the cases, and the order, that are listed under [Prices](#prices).
+- If the limits are accepted, `limited_prices` fails with the same case whenever `prices` fails. If it gives prices, one that was within its limit is unchanged, and one that was past a limit that's a valid price becomes that limit. Limits that cut nothing off make no difference.
+
+**Room.** These hold for every table, collar and need:
+- A survey has no stretches exactly when every whole price in the span, on a tick or not, has room on both sides. With any of those as the reference, `prices` then gives a lower price below it and an upper price above it.
+- Each reference that a survey looks at is in a stretch exactly when it lacks room on that side. Stretches are listed lowest first, start and end on such references, and have a reference with room between them.
+- With the least percentage, that side has no stretch, and with any less it has one. There's none exactly when every percentage would leave a stretch or be too large.
+- `survey` refuses just the input that's listed under [Room to move](#room-to-move), in that order. It always ends, and never overflows.
+
+**Ranges.** An integer, a `Percent` or a Duration is inside a range of its own type exactly when it's between the ends. `or_left_out` doesn't change a range's verdict on a value. It lets a setting be left out, as `Range.unlimited()` does, and no other range of Ints does.
+
+**Whole sheets.** The rest is proved just for the sample records in proofs/, with their own ranges, whatever values they hold.
+- *No setting gets past its range.* The sample venue passes exactly when each setting is in range, none is left out under a range, no collar is negative, and each table is well formed. Other samples show that a range reaches integers of up to 64 bits, Decimals with 0 and 18 places, and what's in tuples, Boxes, lists, slices, short arrays, Sets and Maps. A Map's keys meet their own ranges, and not the Map's. An Int, a Size or a Duration with no range doesn't pass, and nor does a name, a flag, a date or a time under a range of numbers.
+- *No limit is dropped unnoticed.* An absent optional or a case that holds nothing doesn't pass under `Range.between`, `Range.at_least` or `Range.at_most`, nor inside a collection under `Range.between`. A case that holds a list, a Set, a Map or a record of those passes under `Range.at_most(5)` exactly when it has a number and each is in range. A list of sessions passes under that range only if each has its collar and both extension limits.
+- *What may be left out passes.* That's a Band's open end, a setting that no limit covers, and one whose ranges all allow it. `or_left_out` excuses nothing from another range.
+- *Other kinds of table are checked.* A bare list of Bands passes only as a well-formed table, with its prices and ticks in range. A record, a variant, a distinct or refined type or a Decimal that gives a `tick_table` passes only if that's well formed. A kept Band passes only if it's in that table, and two only if they're different bands of it.
+- *An approved collar gives prices.* A record with nothing else to check passes exactly when each need that it states is met. If a list of auctions passes, both collars of each give prices on both sides of every reference in their spans. A segment that passes with no need, and a collar of up to 20.5%, gives prices or `:no_valid_tick` for any reference from zero to half of the largest Int.
+
+The same code walks your own types, but that it reaches each of their settings isn't proved. To prove that for a type that your program checks, write a claim like those in proofs/venue.stet. The proofs say what `check` answers, and not that it never panics. They trust your `tick_table` and your `needs` to match your settings, and don't see a field that you skip.
+
+## What's only tested
+- **What a report says.** That's its paths, words, numbers and order, the faults that a bad table is said to have, and the words of a refusal.
+- **Floats.** Comparing two is proved, but not that a float setting gets compared, that each bound becomes the nearest float, or that an F32 is read as it prints. The last two steps panic if a number's own text doesn't parse.
+- **Other ranges.** Tests cover Decimals with other than 0, 4 or 18 places, a `Collar` with no range, and which `where` conditions count as a range. Drawn conditions test that one which is counted from its spelling has an end, has no holes and depends on no other field.
+- **Other ways to leave a setting out.** It may be under a range of `Percent`s or Durations, deeper than in the samples, or in a Box, a distinct type or a Map's key. That an empty case passes under `or_left_out`, or under its own range, is only tested too.
+- **Other ways to keep Bands.** They may be in a slice, an array, a Map, nested records or nested tables. It's proved that a table's band clears just one, but only tested that the walk brings each Band to the tables around it.
+- **Other records.** Tests cover those that contain themselves or have private or skipped fields, and needs that are stated by another kind of type, or anywhere but at the top of a sheet or in a list.
+- **What builds.** That's which fields the walk can read, and which types can be a Set's items or a Map's keys, each with a path of its own.
+- **Speed.** The scripts in test/ run a million bands from a venue's own project, and time a survey and deeply nested Maps.
 
 ## Declaring ranges
-A record's `is Checked` line gives each field `Range.between(low, high)`, `Range.at_least(low)`, `Range.at_most(high)` or `Range.unlimited()`. Both ends are included. Bounds are Ints, Durations or Decimals, so write a fraction as `Percent(0.5)` or with a Decimal of your own.
+A record's `is Checked` line gives each field `Range.between(low, high)`, `Range.at_least(low)`, `Range.at_most(high)` or `Range.unlimited()`, which allows any value. Both ends are included. Bounds are Ints, Durations or Decimals, so write a fraction as `Percent(0.5)` or with a Decimal of your own.
 
-- **Every number and Duration needs a range,** and is a problem without one. A range in a `where`, such as `Int where 0 <= it <= 9`, counts too if it's spelled as below, though a value outside it can't be made at all, so it never shows in a report.
-- **A range covers all that's inside its field:** a list's items, a Map's values, both sides of a `Collar`, or the tick sizes of a `TickTable` (which needs no range). A value has to meet every range that covers it. A Map's keys have to meet just the ranges that their own types declare.
+- **Every number and Duration needs a range,** and is a problem without one. A range in a `where` counts if it's spelled as below, though a value outside it can't be made, and so never shows in a report.
+- **A range covers all that's inside its field,** such as a list's items, a Map's values, both sides of a `Collar`, or the tick sizes of a `TickTable` (which needs no range). A value has to meet every range that covers it. A Map's keys have to meet just the ranges that their own types declare.
 - **The walk goes through** records, tuples, variants, optionals, lists, arrays, Sets, Maps, Boxes, and refined and distinct types. It checks integers of up to 64 bits, Decimals, floats and Durations. Texts, Bools, Chars, dates, times of day and Moments need no range, and a limit on one is a problem.
 - **Any other field stops the build.** Write `skip field` in the line to have the walk pass over it. A record with private fields also says `may read` there.
 
@@ -76,8 +118,19 @@ Any other condition isn't counted, even if it does amount to a range. Declaring 
 | `0 <= it.most <= 3` | `0 <= most <= 3`, on the record that has `most` |
 | `0 <= collar.below <= 20` | `collar as Range.between(0, 20)`, in the record's line |
 
+### Settings that are left out
+A setting is *left out* when it's an absent optional, or an empty case of a variant that has a case with values. That may mean "no limit", so it breaks each range that covers it, with the fault `:left_out`.
+
+A case is empty if it holds nothing, like `:uncapped` in `uncapped | capped(Int)`, or only empty lists, Sets, Maps and records at any depth, like `:waived([])` or `:stepped([[]])`. A Map's key or a skipped field counts as something. So a case that holds a Map from names to empty lists, or a record whose only field is skipped, passes with no number checked. Outside a case, an empty list, Set or Map isn't left out, and nor is the open end of a `Band`.
+
+- **Allow it range by range,** as in `Range.between(0, 3).or_left_out()`. That still limits a value that's there, and excuses nothing from any other range. `Range.unlimited()` allows it already.
+- **A setting that's left out passes if no range covers it.** A range that's declared inside an absent record, on a case of the variant, or in a `where` doesn't cover it. So to refuse `none` or `:uncapped`, even for a `TickTable?`, put the range on the field that holds it, or on a field around that.
+
 ### Sets and Maps
-A path names a Set's item or a Map's key as it prints, as in `limits[close]` or `segments[Segment { name: "small", … }].collar.above`. Tables and optionals can be items and keys too, and an optional is named `none` or `some(close)`. For shorter paths, give your record a line for `Shown` whose text tells it from the others.
+A path names a Set's item or a Map's key as it prints, as in `limits[close]` or `segments[Segment { name: "small", … }].collar.above`. Tables and optionals can be items and keys too, and an optional is named `none` or `some(close)`.
+
+- **Each problem inside an item or a key repeats that whole name.** A segment with 2,000 bad ticks gave about 200 MB of paths. For short paths, give your record a line for `Shown` whose text tells it from the others.
+- **A key's line breaks go into a report as they are,** so whoever writes a sheet can put lines of their own in its report.
 
 These kinds of item or key can't be printed, so they stop the build, though a List of them works:
 
@@ -87,16 +140,10 @@ These kinds of item or key can't be printed, so they stop the build, though a Li
 | A list or an array of `u8`s | Put it in a `data` record. |
 | A type parameter that's only known to be `Shown` | Ask for this package's `Named` instead, as in `T: Checked + Key + Named`. |
 
-### Settings that are left out
-A setting is *left out* when it's an absent optional, or a case that holds nothing in a variant whose other cases hold values, such as `:uncapped` in `uncapped | capped(Int)`. So is a case whose values hold nothing to check, such as `:waived([])`: at any depth, they have only empty lists, Sets and Maps, and records with nothing else in them, not even a skipped field or a Map's key. That may mean "no limit", so it breaks each range that covers it, with the fault `:left_out`: "most_extensions: it's left out, which its range (0 to 3) doesn't allow". An empty list, Set or Map isn't left out anywhere else, and nor is the open end of a `Band`.
-
-- **Allow it range by range,** as in `Range.between(0, 3).or_left_out()`. That still limits a value that's there, and excuses nothing from any other range. `Range.unlimited()` allows it already.
-- **A setting that's left out passes if no range covers it.** A range that's declared inside an absent record, on a case of the variant, or in a `where` doesn't cover it. So to refuse `none` or `:uncapped`, put the range on the field that holds the optional or the variant, or on a field around that.
-
-### Tick tables of other kinds
+## Tick tables of other kinds
 A bare list, array or slice of `Band`s is checked as a tick table too. Unlike a `TickTable` it needs a range, which covers its prices as well as its ticks.
 
-A venue whose tick table has its own design says how to read it as bands. Its fields are still checked as usual, and any `Band` that it keeps has to be in that table. An optional end in a row of its own is like any other optional, so the range has to allow leaving it out.
+A table of your own design is only checked for its form if its type gives a `tick_table`, which says how to read it as bands. Its fields are still checked as usual, so if a row has an optional end, the range has to allow leaving it out.
 
 ```stet
 data Row { start: Int, end: Int?, step: Int }
@@ -111,7 +158,7 @@ Ladder is Checked {
 }
 ```
 
-**Each band of the table that's given accounts for one kept `Band`, and no more.** Each later equal Band is reported at its own path, with "this band isn't in a tick table". A Band may belong to any table around it, the nearest first. A bare list of Bands accounts for its own.
+A `Band` that's kept anywhere but in a `TickTable` or a bare list has to be in a table that's given around it, the nearest first. **Each band of that table accounts for one kept Band, and no more.** Any other is reported at its own path, with "this band isn't in a tick table".
 
 **To keep two tables,** make each a `TickTable` or a bare list, or put each in a record of its own that gives it:
 
@@ -126,21 +173,39 @@ Session is Checked {
 }
 ```
 
-If one record keeps both and gives just the first, the second is never checked as a table. Its Bands are reported, but these can't be noticed:
-- A second Map that's empty.
-- A second table that's kept as rows of your own, and not as `Band`s.
-- A second Map whose Bands are all in the table that's given, if the first table hasn't used them up. It doesn't when it's kept as a `TickTable`, a bare list, rows of your own, a skipped field or an inner record that gives it too. So give a `tick_table` only from the type that keeps it, and never for a `TickTable` or a bare list, which are checked already.
+If one record keeps both and gives just the first, the second is never checked as a table. Its Bands are reported, but these pass unnoticed:
+- The second table is an empty Map, or is kept as rows of your own.
+- The second is a Map whose Bands are all in the table that's given, even if it's missing some, and the first hasn't used them up. It doesn't when it's kept as a `TickTable`, a bare list (which accounts for its own), rows of your own, a skipped field or an inner record that gives it too. So give a `tick_table` only from the type that keeps it, and never for a `TickTable` or a bare list, which are checked already.
+
+## Prices
+`collar.prices(ticks, reference)` returns the `lower` and `upper` valid prices inside the collar. `collar.limited_prices(ticks, reference, limits)` keeps them within the day's limits too.
+
+`DayLimits` has a `floor` and a `ceiling`, and either may be absent. Trading at a limit is allowed, one that's off a tick is rounded inward, and the reference needn't be within them. In the first example, `DayLimits { floor: 9_801, ceiling: 10_200 }` would give 9,805 to 10,200. The limits are no part of a sheet, so `check` and surveys don't see them, and they can shut out every price even if a sheet's needs are met.
+
+A call fails with the first of these that applies. Each is a `CollarError`, except for the two `LimitsError`s, which only `limited_prices` has.
+
+| Failure | When |
+|-|-|
+| `:bad_table` | The table isn't well formed. `ticks.faults()` lists why. |
+| `:negative_percent` | A side of the collar is negative. |
+| `:negative_reference` | The reference price is negative. |
+| `LimitsError.bad_limits` | A limit is negative, or the floor is above the ceiling. |
+| `:too_large` | The collar's top doesn't fit an Int. |
+| `:no_valid_tick` | The collar has no valid price, whatever the limits cut off. |
+| `LimitsError.none_within_limits` | The collar has valid prices, and none is within the limits. |
 
 ## Room to move
-A collar can be in range and still hold hardly any valid prices. With a tick of 50, a 0.2% collar around 10,050 holds just that price, and around 10,025 it holds none.
+With a tick of 50, a 0.2% collar around 10,050 holds just that price, and around 10,025 it holds none. So a sheet can say how much room it needs.
 
 A `Need` is a span of reference prices from `first` to `last`, both included, and a count of `ticks`. A collar has *room below* a reference if at least that many valid prices, of any band, are inside the unrounded collar and strictly below the reference. *Room above* is alike.
 
-A survey looks at the span's two ends, on a tick or not, and each valid price between them. If those all have room, so does every other price in the span. For each side it gives:
-- **Every `Stretch` of those references that lack room,** lowest first, as its `first` and `last` reference. Neighbors that both lack room are in one stretch.
-- **The least percentage that gives room at all of them,** whether or not they have it now. There's none if no percentage would do, as when the table runs out of prices, or the collar's top would become too large.
+`collar.survey(ticks, need)` looks at the span's two ends, on a tick or not, and each valid price between them. For `below` and for `above`, it returns:
+- **The `stretches` of those references that lack room,** lowest first, each as its `first` and `last` reference. Neighbors that both lack room are in one stretch.
+- **The `least_percent` that gives room at all of them,** whether or not they have it now. There's none if no percentage would do, as when the table runs out of prices, or the collar's top would become too large.
 
-**`check` only surveys the needs that a sheet states.** A sheet that states none can pass with a collar that leaves no room, as the `Settings` at the top would with a collar of 0.5% if its coarser tick were 500. So give each collar a need, in the record that has it or in one around that:
+It fails with the first that applies of `:bad_table`, `:negative_percent`, `:bad_need` (the span is negative or backwards, or the count is under 1) and `:too_large` (at the span's end).
+
+**`check` only surveys the needs that a sheet states.** The first example states none, so it would pass with a collar of 0.5% and a coarser tick of 500, which leave no room. Give each collar a need, in the record that has it or in one around that:
 
 ```stet
 import venue/auctionsheet { Checked, Collar, Need, Range, StatedNeed, TickTable }
@@ -163,81 +228,20 @@ Segment is Checked {
 
 Each stretch is a problem with the fault `:too_little_room`, such as "segments[1].closing.below: too little room at references 10050 to 24950 (ticks needed: 1, least percentage: 0.4976)". A survey that's refused is one problem, with `:survey_refused`. These follow the record's other problems, in the order of its needs, with below before above. No range applies to the numbers of a need that's stated.
 
-## The day's limits
-`DayLimits` has a `floor` and a `ceiling`, outside which nothing trades that day. Trading at a limit is allowed, and either may be absent. They're no part of a sheet, so `check` and surveys don't see them.
+## Time and memory
+These times are for a built program.
+- **A million Ints** take about 30 ms, and a report of a million problems takes about a third of a second.
+- **A survey** of 100,000 bands takes about 0.15 s for each need, whatever the span's width or the count.
+- **A deep record** can cost the square of its depth, so limit the depth when you read one that contains itself from a file. One that's deep enough overflows the stack, which is a panic.
 
-```stet
-// With the settings at the top, and no limits, this would be 9,510 to 10,500.
-limits = auctionsheet.DayLimits { floor: 9_800, ceiling: 10_200 }
-limited = settings.collar.limited_prices(settings.ticks, 10_010, limits)
-Console.print("{limited.lower} to {limited.upper}")  // This prints "9800 to 10200".
-```
+| A record that's nested | 1,000 levels | 10,000 levels |
+|-|-|-|
+| Under one range, with no problem | under 1 ms | 1 ms |
+| With a problem at each level, in lists or Maps | 1 ms | 0.15 s, and 400 MB of paths |
+| With a problem and a `tick_table` at each level | 30 ms | 5 s |
+| With a range on each level | 40 ms and 100 MB | 5 s and 12 GB |
 
-- **A limit that's off a tick is rounded inward,** so a floor of 9,801 there gives 9,805.
-- **The reference price needn't be within the limits.** But if none of the collar's valid prices is, as with a floor of 11,000 there, the call fails with `:none_within_limits`: "none of the collar's valid prices is within the day's limits". That can happen even to a sheet whose needs are met. If the collar itself has no valid price, the failure is `:no_valid_tick`, whatever the limits cut off.
+## Where things are
+auctionsheet.stet lists the public names. `check` runs walk.stet, which has a line in kinds/ for each kind of type, and findings.stet turns what it finds into paths. Prices and surveys start in collar.stet. A claim about one call is on its function, and the other laws are in proved.stet and proofs/. NOTES.md has the rules that must always hold, and the fine points that this page leaves out.
 
-## What's proved
-For every table, collar and reference price:
-- `faults` finds nothing exactly when a table's bands start at zero, rise strictly, leave no gaps and have positive ticks. In such a table, each price from zero to the table's end is in exactly one band.
-- Both reported prices are on a valid tick of the band that contains them, neither is outside the unrounded collar, and the lower never exceeds the upper.
-- No valid price inside the unrounded collar is left outside the reported ones.
-- `prices` refuses just the bad input that's listed above. On any other, it fails with `:no_valid_tick` exactly when no valid tick fits.
-
-With any day's limits as well:
-- `limited_prices` never reports a price under the floor or over the ceiling. Both prices are valid and inside the unrounded collar, and the lower never exceeds the upper.
-- No valid price inside both the collar and the limits is left outside the reported ones.
-- If the limits are accepted, it fails with the same case whenever `prices` fails. If they also cut nothing off, it gives the same prices.
-- When it gives prices, a price that was within its limit is unchanged. A price that was past its limit becomes that limit, if the limit is a valid price.
-- It refuses just the bad input that's listed above, in that order. On any other, it fails with `:no_valid_tick` exactly when the collar has no valid price, and with `:none_within_limits` exactly when it has some and none is within the limits.
-
-For every table, collar and need:
-- Each reference that a survey looks at is in a stretch exactly when it lacks room on that side. Stretches are listed lowest first, and start and end on such references. A reference with room lies between any two stretches.
-- With the least percentage, that side has no stretch, and with any less it has one. There's no least percentage exactly when every percentage would either leave a stretch or be too large.
-- `survey` refuses just the bad input that's listed above, in that order. It always ends, and never overflows.
-- A survey has no stretches exactly when every whole price in the span, on a tick or not, has room on both sides. With any of those as the reference, `prices` then gives a lower price below it and an upper price above it.
-
-For every range and value:
-- An integer, a `Percent` or a Duration is inside a range of its own type exactly when it's between the ends.
-- A range with `or_left_out` gives the same verdict on a value as it does without.
-- A range lets a setting be left out if it says `or_left_out`, or is `Range.unlimited()`. Any other range of Ints doesn't.
-- A Set passes exactly when each of its items does, and a Map when each of its keys and values does.
-- `check` passes a `TickTable` exactly when it's well formed, and each of its ticks is inside every range that covers it.
-
-The rest is proved just for the sample records in proofs/, with their own ranges, whatever values they hold:
-- `check` passes the sample venue exactly when each setting is in range, none is left out under a range, no collar is negative, and each table is well formed. That record nests lists, a Map, a Set, an optional, a variant, a distinct type, tables and collars.
-- If one of its segments passes, that segment's collar gives prices or `:no_valid_tick`, for any reference from zero to half of the largest Int. The sample allows a collar of up to 20.5%.
-- A record with nothing else to check passes exactly when, for each need that it states, the survey isn't refused and the whole span has room.
-- If a list of auctions passes, each with an opening and a closing need, then both collars give prices on both sides of every reference in their spans.
-- A list, a slice, an array of five, a Set or a Map passes exactly when each record in it is in range, a Map's keys included. A range on a Map covers just its values.
-- A setting that's left out doesn't pass under `Range.between`, `Range.at_least` or `Range.at_most`. Under `Range.between`, that also goes for each item of a list, a slice, an array of five or a Set, and each value of a Map.
-- Under `Range.at_most(5)`, a case that holds a list, a Set, a Map or a record of those passes exactly when it has at least one number, and each is in range.
-- A list of sessions that's covered by `Range.at_most(5)` passes only if each session has its collar and both of its extension limits.
-- A setting that's left out passes under `or_left_out`, unless another range covers it and refuses it. It also passes under `Range.unlimited()`, and where the only range is inside the absent record, on another case or in a `where`. A `Band`'s open end passes too.
-- A range is applied to each type of integer up to 64 bits, to Decimals with 0 and 18 places, and inside tuples and Boxes.
-- A bare list of `Band`s passes only as a well-formed table, with its prices and ticks in range.
-- A record, a variant, a distinct or refined type or a Decimal that gives a `tick_table` passes only if that table is well formed. A `Band` kept in a record passes only if it's in the table that's given, and that's well formed. Two Bands in one record pass only if they're two different bands of that table.
-- An Int, a Size or a Duration with no range doesn't pass. Nor does a Text, a Bool, a Char, a choice of names, a Moment, a date or a time of day under a range of numbers.
-
-**Where the proofs stop.** That `check` reaches every setting, with every range that covers it, is proved for those samples and not for your own types, though the same code walks them. To prove it for yours, write a claim like those in proofs/venue.stet. The proofs say what `check` answers, and not that it never panics, so see the note on floats below. They trust your `tick_table` and your `needs` to match your settings, and don't see a field that you skip.
-
-## What's only tested
-- That `check` refuses a float that's outside its range. Comparing two floats is proved, but not that a float setting gets compared, that each bound becomes the nearest float, or that an F32 is read as it prints. The last two steps panic if a number's own text doesn't parse.
-- That a `Collar` with no range doesn't pass.
-- That a range of `Percent`s or Durations refuses a setting that's left out.
-- Decimals with other numbers of places than 0, 4 and 18.
-- A slice or an array of `Band`s, and one table inside another.
-- Which Bands are reported when they're kept in a Map or in nested records. It's proved that a table's band clears just one, but only tested that the walk brings each Band to the tables around it.
-- A setting that's left out more deeply than in the samples, inside a Box or a distinct type, or in a Map's key.
-- That a case with nothing to check passes under `or_left_out`, or under a range on the case itself.
-- Needs that are stated by another kind of type than a record, or anywhere but at the top of a sheet or in a list.
-- How long a survey takes. test/needs.sh times 100,000 bands, with a huge span and a huge count.
-- Records that contain themselves, private and skipped fields, and which `where` conditions count as a range. Drawn conditions test that one which is counted from its spelling has an end, has no holes and depends on no other field.
-- What a report says: its paths, its messages, their numbers and their order, and which faults a bad table is said to have.
-- Which types can be a Set's items or a Map's keys, and that their paths tell them apart.
-- The words of a refusal.
-- That a field which the walk can't read stops the build. test/venue.sh tries that from another project, and runs a million bands.
-
-## Limits
-Time and memory grow with the square of a record's depth. A thousand levels take milliseconds, but ten thousand take a second, so limit the depth when you read a record that contains itself from a file. A problem deep inside nested Maps or Sets costs more: with one at each of a thousand levels, a report takes about a fifth of a second.
-
-A survey's time depends on the number of bands, and not on the span's width or the count. 100,000 bands take about a fifth of a second, for each need.
+To check a change, run `stet prove --thorough` and then `stet test --thorough --scripts`.
